@@ -1,0 +1,22 @@
+# Notes
+
+## Open questions
+SPEC.md is silent on these. Each has the answer that the program gives today.
+
+- **Which days are duty days?** Shows, rehearsals and company travel. Rest, sickness, leave and layoffs aren't. Some tax offices count rest days too.
+- **Is salary apportioned slip by slip, or over the year?** Slip by slip, over the duty days of the slip's own period, so a raise stays where it was earned.
+- **Where does salary go if its period has no duty day,** as in a week of paid leave? To the performer's home, and the statement points it out.
+- **Which year has a slip that's earned in December and paid in January?** The year in which it was paid, since earnings add up to pay *received*. Its places are still December's.
+- **Is there more than one currency?** No. All pay and rates have to be given in the same one.
+- **Are there limits by calendar year, or by months?** No, a window is a number of days. One of 366 days never misses a breach of either yearly kind, but may report one that isn't.
+- **Where do homes and joining dates come from?** From a cast list, which SPEC.md doesn't mention. The supplied table is two files, as one limit can cover several jurisdictions.
+
+## Rules that must always hold
+1. My earnings by place add up to the pay that I received, to the cent.
+2. My salary is shared among places by the duty days that I worked in each.
+3. My fee for an extra performance stays whole, where I earned it.
+4. Each of my days is classified once. A travel day may count as presence in two places, but never twice in one.
+5. No day earns me more than one allowance.
+6. If any window takes me near a day limit or over it, I'm told, even if the window spans the new year.
+
+## Other rules
