@@ -1,0 +1,8 @@
+// Names are spelled as they first appeared in the input, so places can be compared with `==`.
+pub data Place { jurisdiction: Text, city: Text }
+
+pub Place is Ordered
+
+pub Place is Shown {
+  fn text(self) -> Text { "{@city} ({@jurisdiction})" }
+}

@@ -1,0 +1,113 @@
+// The supplied table of day-counting rules and allowance rates.
+import csv
+import time { Date }
+import unicode { name_key }
+import ./money { Rate }
+import ./places { Place }
+import ./sheets { Row, Source }
+
+// What it takes for a day to count as presence somewhere.
+pub type Counting = any_part | midnight | whole_day
+
+pub data Rates { daily: Rate, travel: Rate }
+
+// Rates that replace a jurisdiction's standard ones in one city, or from a date, or both.
+data SpecialRates { city_key: Text?, from: Date?, rates: Rates }
+
+data Jurisdiction { counting: Counting, standard: Rates, specials: List<SpecialRates> = [] }
+
+pub type Rules {
+  jurisdictions: Map<Text, Jurisdiction> = Map(),
+  // These two give the first spelling of each name, by its `name_key`.
+  jurisdiction_names: Map<Text, Text> = Map(),
+  city_names: Map<Text, Text> = Map(),
+}
+
+data RuleRow is csv.Csv {
+  jurisdiction: Text,
+  city: Text?,
+  from: Date?,
+  counting: Counting?,
+  daily_allowance: Rate,
+  travel_allowance: Rate,
+}
+
+fn RuleRow.is_standard(self) -> Bool { @city is none and @from is none }
+fn RuleRow.rates(self) -> Rates { Rates { daily: @daily_allowance, travel: @travel_allowance } }
+
+pub const file = "rules.csv"
+
+pub fn read(text: Str) -> Rules {
+  rows = sheets.read<RuleRow>(file, text)
+  var rules = Rules {}
+  for row in rows {
+    if row.cells.is_standard() { rules.add_jurisdiction(row) }
+  }
+
+  for row in rows {
+    if not row.cells.is_standard() { rules.add_special_rates(row) }
+  }
+
+  rules
+}
+
+fn Rules.add_jurisdiction(edit self, row: Row<RuleRow>) {
+  Row { source, cells } = row
+  name = cells.jurisdiction
+  if name.is_empty() { fail source.mistake("the jurisdiction is blank") }
+  if @jurisdiction_names.has(name_key(name)) { fail source.mistake("{name} is listed twice") }
+  counting =
+    cells.counting else fail source.mistake("counting has to be any_part, midnight or whole_day")
+
+  @jurisdiction_names[name_key(name)] = name
+  @jurisdictions[name] = Jurisdiction { counting, standard: cells.rates() }
+}
+
+fn Rules.add_special_rates(edit self, row: Row<RuleRow>) {
+  Row { source, cells } = row
+  name = @jurisdiction_name(cells.jurisdiction, source)
+  edit jurisdiction = @jurisdictions[name]
+  if cells.counting is some(counting) and counting != jurisdiction.counting {
+    fail source.mistake("{name} already counts days by {jurisdiction.counting.name}")
+  }
+
+  city_key = cells.city.map(city => name_key(city))
+  if jurisdiction.specials.any(other => other.city_key == city_key and other.from == cells.from) {
+    fail source.mistake("an earlier row has rates for the same place and date")
+  }
+
+  jurisdiction.specials.push(SpecialRates { city_key, from: cells.from, rates: cells.rates() })
+}
+
+// Returns the table's own spelling of a jurisdiction.
+pub fn Rules.jurisdiction_name(self, typed: Str, source: Source) -> Text {
+  @jurisdiction_names.get(name_key(typed))
+    else fail source.mistake("{file} has no standard row for the jurisdiction \"{typed}\"")
+}
+
+// Every Place in the program comes from here, so its jurisdiction is always in the table.
+pub fn Rules.place(edit self, city: Str, jurisdiction: Str, source: Source) -> Place {
+  if city.is_empty() or jurisdiction.is_empty() {
+    fail source.mistake("a place needs both a city and a jurisdiction")
+  }
+
+  name = @jurisdiction_name(jurisdiction, source)
+  Place { jurisdiction: name, city: @city_names.get_or_insert(name_key(city), city) }
+}
+
+pub fn Rules.counting(self, jurisdiction: Str) -> Counting { @jurisdictions[jurisdiction].counting }
+
+// A city's own rates beat its jurisdiction's, and then the latest that have begun apply.
+pub fn Rules.rates(self, place: Place, date: Date) -> Rates {
+  jurisdiction = @jurisdictions[place.jurisdiction]
+  jurisdiction.latest_rates(name_key(place.city), date)
+    else jurisdiction.latest_rates(none, date)
+    else jurisdiction.standard
+}
+
+fn Jurisdiction.latest_rates(self, city_key: Text?, date: Date) -> Rates? {
+  begun = @specials.filter(special => special.city_key == city_key and special.start() <= date)
+  begun.max_by(special => special.start())?.rates
+}
+
+fn SpecialRates.start(self) -> Date { @from else Date { year: 0, month: 1, day: 1 } }
