@@ -16,6 +16,20 @@ pub const rules_csv = """
 
   """
 
+// Eleven days that span the new year.
+pub const itinerary_csv = """
+  from,to,activity,city,jurisdiction
+  2026-12-26,,rehearsal,New York,NY
+  2026-12-27,,travel,Boston,MA
+  2026-12-28,,show,Boston,MA
+  2026-12-29,,rest,Boston,MA
+  2026-12-30,,travel,London,UK
+  2026-12-31,2027-01-03,show,London,UK
+  2027-01-04,,travel,,
+  2027-01-05,,layoff,,
+
+  """
+
 pub fn date(text: Str) -> Date { Date.parse(text) else panic("that isn't a date") }
 
 // Returns the message with which `read` refuses its input.

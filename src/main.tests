@@ -1,9 +1,13 @@
 // These tests run the real main on a simulated machine.
 import server/scenarios { CommandResult, run_command, write_file }
-import ./fixtures { rules_csv }
+import ./fixtures { itinerary_csv, rules_csv }
 
 fn with_tour(scene: fn()) {
-  scenarios.run(main, autostart: false, files: [("tour/rules.csv", rules_csv)], scene)
+  scenarios.run(main, autostart: false, () => {
+    write_file("tour/rules.csv", rules_csv)
+    write_file("tour/itinerary.csv", itinerary_csv)
+    scene()
+  })
 }
 
 test "a mistake in a file exits with 1, and a missing file with 2" with scenarios {

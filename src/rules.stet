@@ -5,6 +5,7 @@ import unicode { name_key }
 import ./money { Rate }
 import ./places { Place }
 import ./sheets { Row, Source }
+import ./spans { all_time }
 
 // What it takes for a day to count as presence somewhere.
 pub type Counting = any_part | midnight | whole_day
@@ -95,6 +96,12 @@ pub fn Rules.place(edit self, city: Str, jurisdiction: Str, source: Source) -> P
   Place { jurisdiction: name, city: @city_names.get_or_insert(name_key(city), city) }
 }
 
+// Returns none if both cells are blank.
+pub fn Rules.optional_place(edit self, city: Str, jurisdiction: Str, source: Source) -> Place? {
+  if city.is_empty() and jurisdiction.is_empty() { return none }
+  @place(city, jurisdiction, source)
+}
+
 pub fn Rules.counting(self, jurisdiction: Str) -> Counting { @jurisdictions[jurisdiction].counting }
 
 // A city's own rates beat its jurisdiction's, and then the latest that have begun apply.
@@ -110,4 +117,4 @@ fn Jurisdiction.latest_rates(self, city_key: Text?, date: Date) -> Rates? {
   begun.max_by(special => special.start())?.rates
 }
 
-fn SpecialRates.start(self) -> Date { @from else Date { year: 0, month: 1, day: 1 } }
+fn SpecialRates.start(self) -> Date { @from else all_time.first }

@@ -1,9 +1,12 @@
 // Everything that the input files say, checked against each other.
+import ./itinerary { Itinerary }
 import ./rules { Rules }
 
-pub data Tour { rules: Rules }
+pub data Tour { rules: Rules, itinerary: Itinerary }
 
 // `contents` returns the text of the input file that has the given name.
 pub fn read<E>(contents: fn(Str) -> Text fails E) -> Tour {
-  Tour { rules: rules.read(contents(rules.file)) }
+  var table = rules.read(contents(rules.file))
+  schedule = itinerary.read(contents(itinerary.file), edit table)
+  Tour { rules: table, itinerary: schedule }
 }
