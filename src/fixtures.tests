@@ -2,6 +2,7 @@
 import time { Date }
 import ./places { Place }
 import ./sheets { Mistake }
+import ./tour { Tour }
 
 pub const new_york = Place { jurisdiction: "NY", city: "New York" }
 pub const buffalo = Place { jurisdiction: "NY", city: "Buffalo" }
@@ -17,8 +18,7 @@ pub const rules_csv = """
   """
 
 // Eleven days that span the new year.
-pub const itinerary_csv = """
-  from,to,activity,city,jurisdiction
+const itinerary_rows = """
   2026-12-26,,rehearsal,New York,NY
   2026-12-27,,travel,Boston,MA
   2026-12-28,,show,Boston,MA
@@ -29,6 +29,27 @@ pub const itinerary_csv = """
   2027-01-05,,layoff,,
 
   """
+
+// The rows of each input file, without its header.
+pub data Files {
+  itinerary: Text = itinerary_rows,
+  cast: Text = "Ann,New York,NY,,",
+  absences: Text = "",
+}
+
+pub fn Files.by_name(self) -> Map<Text, Text> {
+  var files = Map<Text, Text>()
+  files["rules.csv"] = rules_csv
+  files["itinerary.csv"] = "from,to,activity,city,jurisdiction\n{@itinerary}"
+  files["cast.csv"] = "performer,home_city,home_jurisdiction,joined,left\n{@cast}"
+  files["absences.csv"] = "performer,from,to,reason,city,jurisdiction\n{@absences}"
+  files
+}
+
+pub fn Files.tour(self) -> Tour {
+  files = @by_name()
+  tour.read(name => files[name])
+}
 
 pub fn date(text: Str) -> Date { Date.parse(text) else panic("that isn't a date") }
 

@@ -1,17 +1,16 @@
 // These tests run the real main on a simulated machine.
 import server/scenarios { CommandResult, run_command, write_file }
-import ./fixtures { itinerary_csv, rules_csv }
+import ./fixtures { Files, rules_csv }
 
-fn with_tour(scene: fn()) {
+fn with_tour(files: Files, scene: fn()) {
   scenarios.run(main, autostart: false, () => {
-    write_file("tour/rules.csv", rules_csv)
-    write_file("tour/itinerary.csv", itinerary_csv)
+    for name, text in files.by_name() { write_file("tour/{name}", text) }
     scene()
   })
 }
 
 test "a mistake in a file exits with 1, and a missing file with 2" with scenarios {
-  with_tour(() => {
+  with_tour(Files {}, () => {
     expect run_command("tour").exit_code == 0
     write_file("tour/rules.csv", rules_csv + "UK,,,midnight,1,1")
     expect run_command("tour")
