@@ -20,3 +20,6 @@ SPEC.md is silent on these. Each has the answer that the program gives today.
 6. If any window takes me near a day limit or over it, I'm told, even if the window spans the new year.
 
 ## Other rules
+- A performer's record begins at home. If its last night is away, one more day is added for the journey back, which counts only as presence.
+- An absence in a layoff, or outside the engagement, changes only where the performer is. Days between it and the engagement are spent at home.
+- Names are matched whatever their case, and shown as they were first spelled. Accents count.

@@ -2,15 +2,38 @@
 import cli
 import io
 import system
+import time { Date, Year }
+import ./exports
 import ./sheets { Mistake }
+import ./spans { Span, all_time }
+import ./statements
 import ./tour
 
 // Works out each performer's days, earnings and allowances by place.
 data Options {
-  folder: cli.File,  // the folder that holds the tour's CSV files
+  folder: cli.File,    // the folder that holds the tour's CSV files
+  performer: Text?,    // report on just this performer
+  year: Year?,         // report on one calendar year
+  from: Date?,         // the first date to report on
+  to: Date?,           // the last date to report on
+  csv: exports.Table,  // print this table as CSV
+}
+  where year is none or (from is none and to is none), "--year can't be used with --from or --to",
+    (from else all_time.first) <= (to else all_time.last), "--from is after --to"
+
+Options is cli.Cli {
+  folder as "FOLDER",
+  performer as "--performer NAME",
+  year as "--year YEAR",
+  from as "--from DATE",
+  to as "--to DATE",
+  csv as "--csv"
 }
 
-Options is cli.Cli { folder as "FOLDER" }
+fn Options.period(self) -> Span {
+  if @year is some(year) { return spans.calendar_year(year) }
+  Span { first: @from else all_time.first, last: @to else all_time.last }
+}
 
 fn complain(exit_code: u8, message: Str) -> u8 {
   io.report(exit_code, "tourdays: {system.unquoted_line(message)}")
@@ -18,12 +41,21 @@ fn complain(exit_code: u8, message: Str) -> u8 {
 
 fn main() -> u8 {
   options = cli.read<Options>("tourdays") catch e { return cli.report(e) }
-  _ = tour.read(name => io.read_text("{options.folder.path()}/{name}")) catch e {
+  input = tour.read(name => io.read_text("{options.folder.path()}/{name}")) catch e {
     return match e {
       Mistake(mistake) => complain(1, "{mistake}")
       io.Error(error) => complain(2, "{error.unquoted()}")
     }
   }
 
+  var performers = input.cast.performers[..]
+  if options.performer is some(name) {
+    position = input.cast.find(name) else return complain(2, "\"{name}\" isn't in the cast")
+    performers = performers[position..=position]
+  }
+
+  prepared = performers.map(performer => statements.prepare(input, performer, options.period()))
+  output = exports.write(options.csv, prepared)
+  io.with_stdout(add => add(output)) catch e { return complain(3, "the output is incomplete: {e}") }
   0
 }

@@ -1,0 +1,36 @@
+// Writes statements as CSV tables, for an accountant's spreadsheet.
+import csv
+import ./days { Day }
+import ./places { Place }
+import ./statements { Statement }
+
+pub type Table = days
+
+pub fn write(table: Table, statements: [Statement]) -> Text {
+  var writer = csv.Writer.for_people(',', line_ending: :lf)
+  writer.write_cell("performer")
+  for heading in headings(table).words() { writer.write_cell(heading) }
+  for statement in statements {
+    for row in rows(table, statement) { writer.write_row([statement.performer.name] + row) }
+  }
+
+  writer.take_text()
+}
+
+fn headings(table: Table) -> Text {
+  match table {
+    :days => "date kind start_city start_jurisdiction end_city end_jurisdiction"
+  }
+}
+
+fn rows(table: Table, statement: Statement) -> List<List<Text>> {
+  match table {
+    :days => statement.days.map(day => day_cells(day))
+  }
+}
+
+fn place_cells(place: Place) -> List<Text> { [place.city, place.jurisdiction] }
+
+fn day_cells(day: Day) -> List<Text> {
+  ["{day.date}", "{day.kind.name}"] + place_cells(day.morning) + place_cells(day.night)
+}
