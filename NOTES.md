@@ -23,3 +23,4 @@ SPEC.md is silent on these. Each has the answer that the program gives today.
 - A performer's record begins at home. If its last night is away, one more day is added for the journey back, which counts only as presence.
 - An absence in a layoff, or outside the engagement, changes only where the performer is. Days between it and the engagement are spent at home.
 - Names are matched whatever their case, and shown as they were first spelled. Accents count.
+- Travelling home straight from leave earns no allowance. Travelling from leave to rejoin the company does.

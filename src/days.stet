@@ -6,15 +6,16 @@ import ./places { Place }
 import ./rules { Counting }
 import ./spans { Span }
 
-pub table Kind | is_duty: Bool {
-  show         | true
-  rehearsal    | true
-  travel       | true
-  rest         | false
-  sick         | false
-  leave        | false
-  layoff       | false
-  off_tour     | false
+// Duty days share the salary, and company time earns an allowance away from home.
+pub table Kind | is_duty: Bool | is_company_time: Bool {
+  show         | true          | true
+  rehearsal    | true          | true
+  travel       | true          | true
+  rest         | false         | true
+  sick         | false         | true
+  leave        | false         | false
+  layoff       | false         | false
+  off_tour     | false         | false
 }
 
 // A duty day is worked where it ends, so it belongs to one place even if it's spent in two.

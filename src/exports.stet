@@ -1,10 +1,11 @@
 // Writes statements as CSV tables, for an accountant's spreadsheet.
 import csv
+import ./allowances { Allowance }
 import ./days { Day }
 import ./places { Place }
 import ./statements { Statement }
 
-pub type Table = days
+pub type Table = days | allowances
 
 pub fn write(table: Table, statements: [Statement]) -> Text {
   var writer = csv.Writer.for_people(',', line_ending: :lf)
@@ -20,12 +21,14 @@ pub fn write(table: Table, statements: [Statement]) -> Text {
 fn headings(table: Table) -> Text {
   match table {
     :days => "date kind start_city start_jurisdiction end_city end_jurisdiction"
+    :allowances => "date city jurisdiction rate amount"
   }
 }
 
 fn rows(table: Table, statement: Statement) -> List<List<Text>> {
   match table {
     :days => statement.days.map(day => day_cells(day))
+    :allowances => statement.allowances.map(allowance => allowance_cells(allowance))
   }
 }
 
@@ -33,4 +36,9 @@ fn place_cells(place: Place) -> List<Text> { [place.city, place.jurisdiction] }
 
 fn day_cells(day: Day) -> List<Text> {
   ["{day.date}", "{day.kind.name}"] + place_cells(day.morning) + place_cells(day.night)
+}
+
+fn allowance_cells(allowance: Allowance) -> List<Text> {
+  Allowance { date, place, scale, amount } = allowance
+  ["{date}", place.city, place.jurisdiction, scale.name, "{amount}"]
 }

@@ -2,6 +2,8 @@
 import time { Date }
 import ./places { Place }
 import ./sheets { Mistake }
+import ./spans { Span, all_time }
+import ./statements { Statement }
 import ./tour { Tour }
 
 pub const new_york = Place { jurisdiction: "NY", city: "New York" }
@@ -49,6 +51,12 @@ pub fn Files.by_name(self) -> Map<Text, Text> {
 pub fn Files.tour(self) -> Tour {
   files = @by_name()
   tour.read(name => files[name])
+}
+
+// Returns the first performer's statement.
+pub fn Files.statement(self, period: Span = all_time) -> Statement {
+  input = @tour()
+  statements.prepare(input, input.cast.performers[0], period)
 }
 
 pub fn date(text: Str) -> Date { Date.parse(text) else panic("that isn't a date") }

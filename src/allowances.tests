@@ -1,0 +1,40 @@
+import ./fixtures { Files }
+
+fn paid(files: Files) -> List<Text> {
+  files.statement().allowances
+    .map(paid => "{paid.date} {paid.place.city} {paid.scale.name} {paid.amount}")
+}
+
+fn paid_on(date: Str, absences: Str) -> List<Text> {
+  paid(Files { absences }).filter_map(line => line.strip_prefix("{date} ").map(rest => "{rest}"))
+}
+
+test "each day away from home earns one allowance, even a day in two places" {
+  expect paid(Files {}) == [
+    "2026-12-27 Boston travel 50.00",
+    "2026-12-28 Boston daily 70.00",
+    "2026-12-29 Boston daily 70.00",
+    "2026-12-30 London travel 75.00",
+    "2026-12-31 London daily 100.00",
+    "2027-01-01 London daily 100.00",
+    "2027-01-02 London daily 100.00",
+    "2027-01-03 London daily 100.00",
+    "2027-01-04 London travel 75.00",
+  ]
+}
+
+test "playing your home city earns nothing" {
+  expect paid(Files { cast: "Bo,Boston,MA,2026-12-27,2026-12-29" }).is_empty()
+}
+
+test "sickness on the road keeps the allowance, but leave and sickness at home don't" {
+  expect paid_on("2026-12-28", "Ann,2026-12-28,,sick,,") == ["Boston daily 70.00"]
+  expect paid_on("2026-12-28", "Ann,2026-12-28,,leave,,") == []
+  expect paid_on("2026-12-29", "Ann,2026-12-28,2026-12-29,sick,New York,NY") == []
+  expect paid_on("2027-01-05", "Ann,2027-01-05,,sick,Boston,MA") == []
+}
+
+test "rejoining the company is paid as travel, but going home from a holiday isn't paid" {
+  expect paid_on("2027-01-02", "Ann,2027-01-01,,leave,Buffalo,NY") == ["London travel 75.00"]
+  expect paid_on("2027-01-04", "Ann,2027-01-03,,leave,Buffalo,NY") == []
+}
