@@ -84,7 +84,7 @@ fn recorded_span(performer: Performer, itinerary: Itinerary) -> Span {
 }
 
 // Returns the kind of day that the performer had, and where it ended.
-fn whereabouts(performer: Performer, itinerary: Itinerary, date: Date) -> (Kind, Place) {
+pub fn whereabouts(performer: Performer, itinerary: Itinerary, date: Date) -> (Kind, Place) {
   entry = if performer.engagement.has(date) { itinerary.entry_on(date) } else { none }
   absence = performer.absence_on(date)
   night = absence?.place else entry?.place else performer.home

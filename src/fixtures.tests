@@ -37,6 +37,7 @@ pub data Files {
   itinerary: Text = itinerary_rows,
   cast: Text = "Ann,New York,NY,,",
   absences: Text = "",
+  payslips: Text = "",
 }
 
 pub fn Files.by_name(self) -> Map<Text, Text> {
@@ -45,6 +46,7 @@ pub fn Files.by_name(self) -> Map<Text, Text> {
   files["itinerary.csv"] = "from,to,activity,city,jurisdiction\n{@itinerary}"
   files["cast.csv"] = "performer,home_city,home_jurisdiction,joined,left\n{@cast}"
   files["absences.csv"] = "performer,from,to,reason,city,jurisdiction\n{@absences}"
+  files["payslips.csv"] = "performer,paid,kind,from,to,amount,city,jurisdiction\n{@payslips}"
   files
 }
 

@@ -1,9 +1,15 @@
 // Everything that the input files say, checked against each other.
 import ./cast { Cast }
 import ./itinerary { Itinerary }
+import ./payslips { Payment }
 import ./rules { Rules }
 
-pub data Tour { rules: Rules, itinerary: Itinerary, cast: Cast }
+pub data Tour {
+  rules: Rules,
+  itinerary: Itinerary,
+  cast: Cast,
+  payments: List<List<Payment>>,  // each performer's, in the order of the cast
+}
 
 // `contents` returns the text of the input file that has the given name.
 pub fn read<E>(contents: fn(Str) -> Text fails E) -> Tour {
@@ -11,5 +17,6 @@ pub fn read<E>(contents: fn(Str) -> Text fails E) -> Tour {
   schedule = itinerary.read(contents(itinerary.file), edit table)
   var company = cast.read(contents(cast.file), schedule.span, edit table)
   company.read_absences(contents(cast.absences_file), edit table)
-  Tour { rules: table, itinerary: schedule, cast: company }
+  payments = payslips.read(contents(payslips.file), company, schedule, edit table)
+  Tour { rules: table, itinerary: schedule, cast: company, payments }
 }

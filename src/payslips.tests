@@ -1,0 +1,44 @@
+import ./fixtures { Files, boston, date, london, refusal }
+
+fn work(payslips: Str) -> Work { Files { payslips }.tour().payments[0][0].work }
+
+fn problem(payslips: Str, absences: Str = "") -> Text {
+  refusal(() => { _ = Files { payslips, absences }.tour() })
+}
+
+test "a fee is placed by the day it was earned, and not the day it was paid" {
+  expect work("Ann,2027-01-02,fee,2026-12-28,,90,,") == :fee(date("2026-12-28"), boston)
+  expect work("Ann,2027-01-02,fee,2026-12-29,,90,,") == :fee(date("2026-12-29"), boston)
+}
+
+test "a fee's own place beats the itinerary's" {
+  expect work("Ann,2027-01-02,fee,2026-12-30,,90,boston,ma") == :fee(date("2026-12-30"), boston)
+  expect work("Ann,2027-01-02,fee,2026-12-28,,90,London,UK") == :fee(date("2026-12-28"), london)
+}
+
+test "a fee's place is never guessed" {
+  expect problem("Ann,2027-01-02,fee,2026-12-30,,90,,")
+    == "payslips.csv, line 2: say where this fee was earned, as 2026-12-30 is classed as travel"
+  expect problem("Ann,2027-01-02,fee,2025-12-28,,90,,").ends_with("classed as off_tour")
+  expect problem("Ann,2027-01-02,fee,2026-12-28,,90,,", "Ann,2026-12-28,,sick,,")
+    .ends_with("classed as sick")
+}
+
+test "a line that isn't clear is refused" {
+  (line, ending) = each(
+    ("salary,2026-12-26,,90,,", "a salary needs the last date of its period"),
+    ("salary,2026-12-26,2026-12-27,90,Boston,MA", "so leave its place blank"),
+    ("fee,2026-12-26,2026-12-27,90,,", "a fee is for a single date"),
+  )
+  expect problem("Ann,2027-01-02,{line}").ends_with(ending)
+}
+
+test "an amount is never rounded, cut down or assumed" {
+  amount = each("90.005", "10000000000.01", "", "$90")
+  expect problem("Ann,2027-01-02,fee,2026-12-28,,{amount},,")
+    .starts_with("payslips.csv, line 2: amount: ")
+}
+
+test "pay for someone who isn't in the cast is refused" {
+  expect problem("Anne,2027-01-02,fee,2026-12-28,,90,,").ends_with(`"Anne" isn't in cast.csv`)
+}
