@@ -24,3 +24,4 @@ SPEC.md is silent on these. Each has the answer that the program gives today.
 - An absence in a layoff, or outside the engagement, changes only where the performer is. Days between it and the engagement are spent at home.
 - Names are matched whatever their case, and shown as they were first spelled. Accents count.
 - Travelling home straight from leave earns no allowance. Travelling from leave to rejoin the company does.
+- A salary's odd cents go to the cities with the largest remainders, and in a tie to the one that was worked first.

@@ -2,10 +2,11 @@
 import csv
 import ./allowances { Allowance }
 import ./days { Day }
+import ./earnings { Share }
 import ./places { Place }
 import ./statements { Statement }
 
-pub type Table = days | allowances
+pub type Table = days | allowances | pay
 
 pub fn write(table: Table, statements: [Statement]) -> Text {
   var writer = csv.Writer.for_people(',', line_ending: :lf)
@@ -22,6 +23,7 @@ fn headings(table: Table) -> Text {
   match table {
     :days => "date kind start_city start_jurisdiction end_city end_jurisdiction"
     :allowances => "date city jurisdiction rate amount"
+    :pay => "line paid kind from to city jurisdiction duty_days amount"
   }
 }
 
@@ -29,6 +31,7 @@ fn rows(table: Table, statement: Statement) -> List<List<Text>> {
   match table {
     :days => statement.days.map(day => day_cells(day))
     :allowances => statement.allowances.map(allowance => allowance_cells(allowance))
+    :pay => statement.shares.map(share => share_cells(share))
   }
 }
 
@@ -41,4 +44,11 @@ fn day_cells(day: Day) -> List<Text> {
 fn allowance_cells(allowance: Allowance) -> List<Text> {
   Allowance { date, place, scale, amount } = allowance
   ["{date}", place.city, place.jurisdiction, scale.name, "{amount}"]
+}
+
+fn share_cells(share: Share) -> List<Text> {
+  Share { payment, place, duty_days, amount } = share
+  span = payment.work.span()
+  slip: List<Text> = ["{payment.source.line}", "{payment.paid}", payment.work.kind().name]
+  slip + ["{span.first}", "{span.last}"] + place_cells(place) + ["{duty_days}", "{amount}"]
 }

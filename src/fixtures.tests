@@ -57,8 +57,7 @@ pub fn Files.tour(self) -> Tour {
 
 // Returns the first performer's statement.
 pub fn Files.statement(self, period: Span = all_time) -> Statement {
-  input = @tour()
-  statements.prepare(input, input.cast.performers[0], period)
+  statements.prepare(@tour(), 0, period)
 }
 
 pub fn date(text: Str) -> Date { Date.parse(text) else panic("that isn't a date") }

@@ -48,13 +48,13 @@ fn main() -> u8 {
     }
   }
 
-  var performers = input.cast.performers[..]
+  var positions = List.filled_by(input.cast.performers.size, position => position)
   if options.performer is some(name) {
     position = input.cast.find(name) else return complain(2, "\"{name}\" isn't in the cast")
-    performers = performers[position..=position]
+    positions = [position]
   }
 
-  prepared = performers.map(performer => statements.prepare(input, performer, options.period()))
+  prepared = positions.map(position => statements.prepare(input, position, options.period()))
   output = exports.write(options.csv, prepared)
   io.with_stdout(add => add(output)) catch e { return complain(3, "the output is incomplete: {e}") }
   0
