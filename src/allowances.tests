@@ -1,7 +1,7 @@
 import ./fixtures { Files }
 
 fn paid(files: Files) -> List<Text> {
-  files.statement().allowances
+  files.statement().ledger.allowances
     .map(paid => "{paid.date} {paid.place.city} {paid.scale.name} {paid.amount}")
 }
 

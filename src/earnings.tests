@@ -2,7 +2,7 @@ import ./fixtures { Files }
 import ./spans { all_time, calendar_year }
 
 fn shares(payslips: Str, absences: Str = "", period: Span = all_time) -> List<Text> {
-  Files { payslips, absences }.statement(period).shares
+  Files { payslips, absences }.statement(period).ledger.shares
     .map(share => "{share.place.city} {share.duty_days} {share.amount}")
 }
 

@@ -5,8 +5,9 @@ import ./days { Day }
 import ./earnings { Share }
 import ./places { Place }
 import ./statements { Statement }
+import ./totals { Figures, Line }
 
-pub type Table = days | allowances | pay
+pub type Table = jurisdictions | cities | days | allowances | pay
 
 pub fn write(table: Table, statements: [Statement]) -> Text {
   var writer = csv.Writer.for_people(',', line_ending: :lf)
@@ -19,8 +20,12 @@ pub fn write(table: Table, statements: [Statement]) -> Text {
   writer.take_text()
 }
 
+const figure_headings = "days_present duty_days salary fees earnings allowance_days allowances"
+
 fn headings(table: Table) -> Text {
   match table {
+    :jurisdictions => "jurisdiction {figure_headings}"
+    :cities => "city jurisdiction {figure_headings}"
     :days => "date kind start_city start_jurisdiction end_city end_jurisdiction"
     :allowances => "date city jurisdiction rate amount"
     :pay => "line paid kind from to city jurisdiction duty_days amount"
@@ -29,13 +34,24 @@ fn headings(table: Table) -> Text {
 
 fn rows(table: Table, statement: Statement) -> List<List<Text>> {
   match table {
-    :days => statement.days.map(day => day_cells(day))
-    :allowances => statement.allowances.map(allowance => allowance_cells(allowance))
-    :pay => statement.shares.map(share => share_cells(share))
+    :jurisdictions => statement.jurisdictions.map(line => line_cells(line))
+    :cities => statement.cities.map(line => line_cells(line))
+    :days => statement.ledger.days.map(day => day_cells(day))
+    :allowances => statement.ledger.allowances.map(allowance => allowance_cells(allowance))
+    :pay => statement.ledger.shares.map(share => share_cells(share))
   }
 }
 
 fn place_cells(place: Place) -> List<Text> { [place.city, place.jurisdiction] }
+
+fn line_cells(line: Line) -> List<Text> {
+  var cells: List<Text> = [line.area.jurisdiction, "{line.days_present}"]
+  if line.area.city is some(city) { cells.insert(0, city) }
+
+  Figures { duty_days, salary, fees, allowance_days, allowances } = line.figures
+  earnings = line.figures.earnings()
+  cells + ["{duty_days}", "{salary}", "{fees}", "{earnings}", "{allowance_days}", "{allowances}"]
+}
 
 fn day_cells(day: Day) -> List<Text> {
   ["{day.date}", "{day.kind.name}"] + place_cells(day.morning) + place_cells(day.night)

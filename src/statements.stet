@@ -1,36 +1,56 @@
 // All that is worked out for one performer.
-import ./allowances { Allowance }
+import ./allowances
 import ./cast { Performer }
-import ./days { Day }
-import ./earnings { Share }
+import ./days
+import ./earnings
 import ./payslips { Payment }
 import ./spans { Span }
+import ./totals { Ledger, Line }
 import ./tour { Tour }
 
 pub data Statement {
   performer: Performer,
   period: Span,
-  days: List<Day>,
-  allowances: List<Allowance>,
   payments: List<Payment>,
-  shares: List<Share>,
+  ledger: Ledger,
+  cities: List<Line>,
+  jurisdictions: List<Line>,
 }
+
+spec fn cents_received(payments: [Payment], period: Span) -> Int {
+  payments
+    .filter(payment => period.first <= payment.paid <= period.last)
+    .sum(payment => payment.amount.units)
+}
+
+spec fn cents_earned(lines: [Line]) -> Int {
+  lines.sum(line => line.figures.salary.units + line.figures.fees.units)
+}
+
+spec fn cents_allowed(lines: [Line]) -> Int { lines.sum(line => line.figures.allowances.units) }
 
 // `position` is the performer's place in the cast.
 pub fn prepare(tour: Tour, position: Size, period: Span) -> Statement {
-  claim result.allowances.all_distinct(allowance => allowance.date)
+  // Earnings by place add up to the pay received.
+  claim cents_earned(result.cities) == cents_received(tour.payments[position], period)
+  claim cents_earned(result.jurisdictions) == cents_earned(result.cities)
+
+  // No date has two allowances, and the totals count each allowance once.
+  claim result.ledger.allowances.all_distinct(allowance => allowance.date)
+  claim cents_allowed(result.cities) == result.ledger.allowances.sum(paid => paid.amount.units)
+  claim cents_allowed(result.jurisdictions) == cents_allowed(result.cities)
 
   performer = tour.cast.performers[position]
   record = days.classify(performer, tour.itinerary)
   earned = allowances.earned(record, performer.home, tour.rules)
   payments = tour.payments[position].filter(payment => period.has(payment.paid))
-  shares = earnings.apportion_all(payments, record, performer.home)
-  Statement {
-    performer,
-    period,
+  ledger = Ledger {
     days: record.filter(day => period.has(day.date)),
     allowances: earned.filter(allowance => period.has(allowance.date)),
-    payments,
-    shares,
+    shares: earnings.apportion_all(payments, record, performer.home),
   }
+
+  cities = ledger.lines(:city, tour.rules)
+  jurisdictions = ledger.lines(:jurisdiction, tour.rules)
+  Statement { performer, period, payments, ledger, cities, jurisdictions }
 }

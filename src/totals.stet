@@ -1,0 +1,147 @@
+// Adds up a performer's days, earnings and allowances by city or by jurisdiction.
+import unicode { name_key }
+import ./allowances { Allowance }
+import ./days { Day }
+import ./earnings { Share }
+import ./money { Money }
+import ./places { Place }
+import ./rules { Rules }
+
+pub type Level = city | jurisdiction
+
+// A whole jurisdiction, or one city in it.
+pub data Area { jurisdiction: Text, city: Text? }
+
+fn Level.area(self, place: Place) -> Area {
+  Area { jurisdiction: place.jurisdiction, city: if self == :city { place.city } else { none } }
+}
+
+// The items that fall in a statement's period.
+pub data Ledger { days: List<Day>, allowances: List<Allowance>, shares: List<Share> }
+
+// These add up across places.
+pub data Figures {
+  duty_days: Int,
+  salary: Money,
+  fees: Money,
+  allowance_days: Int,
+  allowances: Money,
+}
+
+pub fn Figures.earnings(self) -> Money { @salary + @fees }
+
+// Days of presence don't add up across places, as a travel day may be in two or in none.
+pub data Line { area: Area, days_present: Int, figures: Figures }
+
+pub fn Ledger.total(self) -> Figures {
+  claim result.salary.units + result.fees.units == @shares.sum(share => share.amount.units)
+  claim result.allowances.units == @allowances.sum(allowance => allowance.amount.units)
+  claim result.allowance_days == @allowances.size
+
+  var salary: Money = 0, fees: Money = 0
+  for share in @shares {
+    match share.payment.work {
+      :salary(_) => salary += share.amount
+      :fee(_, _) => fees += share.amount
+    }
+  }
+
+  Figures {
+    duty_days: @days.count(day => day.kind.is_duty),
+    salary,
+    fees,
+    allowance_days: @allowances.size,
+    allowances: @allowances.sum(allowance => allowance.amount),
+  }
+}
+
+pub fn Ledger.lines(self, level: Level, rules: Rules) -> List<Line> {
+  // Each share and each allowance is counted in exactly one line.
+  claim result.sum(line => line.figures.salary.units + line.figures.fees.units)
+    == @shares.sum(share => share.amount.units)
+  claim result.sum(line => line.figures.allowances.units)
+    == @allowances.sum(allowance => allowance.amount.units)
+
+  areas = @areas(level)
+  lines = areas.map(area => @line(level, area, rules))
+  spec earned = lines.map(line => line.figures.salary.units + line.figures.fees.units)
+  spec allowed = lines.map(line => line.figures.allowances.units)
+  proof subtotals_add_up(
+    earned,
+    areas,
+    @shares,
+    share => level.area(share.place),
+    share => share.amount.units,
+  )
+  proof subtotals_add_up(
+    allowed,
+    areas,
+    @allowances,
+    paid => level.area(paid.place),
+    paid => paid.amount.units,
+  )
+  lines
+}
+
+// Lists each area that the ledger mentions, in alphabetical order.
+fn Ledger.areas(self, level: Level) -> List<Area> {
+  claim result.all_distinct(area => area)
+  claim every share in @shares { result.has(level.area(share.place)) }
+  claim every allowance in @allowances { result.has(level.area(allowance.place)) }
+
+  places = @days.map(day => day.morning)
+    + @days.map(day => day.night)
+    + @shares.map(share => share.place)
+    + @allowances.map(allowance => allowance.place)
+  prove every share in @shares { places.has(share.place) }
+  prove every allowance in @allowances { places.has(allowance.place) }
+  distinct_areas(places, level)
+}
+
+fn distinct_areas(places: [Place], level: Level) -> List<Area> {
+  claim result.all_distinct(area => area)
+  claim every place in places { result.has(level.area(place)) }
+
+  areas = Set.of(places.map(place => level.area(place))).keys()
+  prove every place in places { areas.has(level.area(place)) }
+  areas.sorted_by(area => (name_key(area.jurisdiction), name_key(area.city else "")))
+}
+
+fn Ledger.line(self, level: Level, area: Area, rules: Rules) -> Line {
+  claim result.figures.salary.units + result.figures.fees.units
+    == @shares.filter(share => level.area(share.place) == area).sum(share => share.amount.units)
+  claim result.figures.allowances.units
+    == @allowances.filter(paid => level.area(paid.place) == area).sum(paid => paid.amount.units)
+
+  counting = rules.counting(area.jurisdiction)
+  days_present = @days.count(day => day.is_present(counting, place => level.area(place) == area))
+  local = Ledger {
+    days: @days.filter(day => level.area(day.night) == area),
+    allowances: @allowances.filter(allowance => level.area(allowance.place) == area),
+    shares: @shares.filter(share => level.area(share.place) == area),
+  }
+
+  Line { area, days_present, figures: local.total() }
+}
+
+// If no area is listed twice, the areas' subtotals add up to the total of the items in them.
+proof fn subtotals_add_up<T: Exact>(
+  subtotals: [Int],
+  areas: [Area],
+  items: [T],
+  area_of: fn(T) -> Area,
+  amount: fn(T) -> Int,
+) {
+  require areas.all_distinct(area => area), subtotals.size == areas.size
+  require every i, area in areas {
+    subtotals[i] == items.filter(item => area_of(item) == area).sum(amount)
+  }
+
+  claim subtotals.sum()
+    == items.sum(item => if areas.has(area_of(item)) { amount(item) } else { 0 })
+
+  last = areas.size - 1
+  if last >= 0 {
+    subtotals_add_up(subtotals[..last], areas[..last], items, area_of, amount)
+  }
+}
