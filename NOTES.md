@@ -25,3 +25,4 @@ SPEC.md is silent on these. Each has the answer that the program gives today.
 - Names are matched whatever their case, and shown as they were first spelled. Accents count.
 - Travelling home straight from leave earns no allowance. Travelling from leave to rejoin the company does.
 - A salary's odd cents go to the cities with the largest remainders, and in a tie to the one that was worked first.
+- A limit gives one notice for each unbroken run of dates at or above its warning level. The window that it names is the first of the fullest, and never starts before the record does.

@@ -44,10 +44,14 @@ table kind_of(activity: Activity?, absence: Reason?) -> Kind {
   some(:rest)      | none         => :rest
 }
 
+pub spec fn are_consecutive(days: [Day]) -> Bool {
+  every i, day in days { day.date.day_number() == days[0].date.day_number() + i }
+}
+
 // Returns the performer's whole record, which begins at home and ends with their return.
 pub fn classify(performer: Performer, itinerary: Itinerary) -> List<Day> {
   // No date is repeated or skipped, and none of the engagement is left out.
-  claim every i, day in result { day.date.day_number() == result[0].date.day_number() + i }
+  claim are_consecutive(result)
   claim result.size > 0 and result[0].date <= performer.engagement.first
   claim result[result.size - 1].date >= performer.engagement.last
 

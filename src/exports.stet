@@ -3,11 +3,13 @@ import csv
 import ./allowances { Allowance }
 import ./days { Day }
 import ./earnings { Share }
+import ./limits { Notice }
 import ./places { Place }
+import ./spans { Span }
 import ./statements { Statement }
 import ./totals { Figures, Line }
 
-pub type Table = jurisdictions | cities | days | allowances | pay
+pub type Table = jurisdictions | cities | days | allowances | pay | notices
 
 pub fn write(table: Table, statements: [Statement]) -> Text {
   var writer = csv.Writer.for_people(',', line_ending: :lf)
@@ -29,6 +31,7 @@ fn headings(table: Table) -> Text {
     :days => "date kind start_city start_jurisdiction end_city end_jurisdiction"
     :allowances => "date city jurisdiction rate amount"
     :pay => "line paid kind from to city jurisdiction duty_days amount"
+    :notices => "limit max_days window_days from to first_over peak_days peak_from peak_to"
   }
 }
 
@@ -39,9 +42,11 @@ fn rows(table: Table, statement: Statement) -> List<List<Text>> {
     :days => statement.ledger.days.map(day => day_cells(day))
     :allowances => statement.ledger.allowances.map(allowance => allowance_cells(allowance))
     :pay => statement.ledger.shares.map(share => share_cells(share))
+    :notices => statement.notices.map(notice => notice_cells(notice))
   }
 }
 
+fn span_cells(span: Span) -> List<Text> { ["{span.first}", "{span.last}"] }
 fn place_cells(place: Place) -> List<Text> { [place.city, place.jurisdiction] }
 
 fn line_cells(line: Line) -> List<Text> {
@@ -64,7 +69,13 @@ fn allowance_cells(allowance: Allowance) -> List<Text> {
 
 fn share_cells(share: Share) -> List<Text> {
   Share { payment, place, duty_days, amount } = share
-  span = payment.work.span()
   slip: List<Text> = ["{payment.source.line}", "{payment.paid}", payment.work.kind().name]
-  slip + ["{span.first}", "{span.last}"] + place_cells(place) + ["{duty_days}", "{amount}"]
+  slip + span_cells(payment.work.span()) + place_cells(place) + ["{duty_days}", "{amount}"]
+}
+
+fn notice_cells(notice: Notice) -> List<Text> {
+  Notice { limit, during, peak_days, peak_window, first_over } = notice
+  rule: List<Text> = [limit.name, "{limit.max_days}", "{limit.window_days}"]
+  breach = first_over.map(date => "{date}") else ""
+  rule + span_cells(during) + [breach, "{peak_days}"] + span_cells(peak_window)
 }

@@ -38,6 +38,7 @@ pub data Files {
   cast: Text = "Ann,New York,NY,,",
   absences: Text = "",
   payslips: Text = "",
+  limits: Text = "",
 }
 
 pub fn Files.by_name(self) -> Map<Text, Text> {
@@ -47,6 +48,8 @@ pub fn Files.by_name(self) -> Map<Text, Text> {
   files["cast.csv"] = "performer,home_city,home_jurisdiction,joined,left\n{@cast}"
   files["absences.csv"] = "performer,from,to,reason,city,jurisdiction\n{@absences}"
   files["payslips.csv"] = "performer,paid,kind,from,to,amount,city,jurisdiction\n{@payslips}"
+  files["limits.csv"] =
+    "name,jurisdictions,counting,max_days,window_days,warn_at,applies_to\n{@limits}"
   files
 }
 

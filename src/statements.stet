@@ -3,6 +3,7 @@ import ./allowances
 import ./cast { Performer }
 import ./days
 import ./earnings
+import ./limits { Notice }
 import ./payslips { Payment }
 import ./spans { Span }
 import ./totals { Ledger, Line }
@@ -15,6 +16,7 @@ pub data Statement {
   ledger: Ledger,
   cities: List<Line>,
   jurisdictions: List<Line>,
+  notices: List<Notice>,
 }
 
 spec fn cents_received(payments: [Payment], period: Span) -> Int {
@@ -52,5 +54,6 @@ pub fn prepare(tour: Tour, position: Size, period: Span) -> Statement {
 
   cities = ledger.lines(:city, tour.rules)
   jurisdictions = ledger.lines(:jurisdiction, tour.rules)
-  Statement { performer, period, payments, ledger, cities, jurisdictions }
+  notices = limits.notices(tour.limits, record, performer.home)
+  Statement { performer, period, payments, ledger, cities, jurisdictions, notices }
 }

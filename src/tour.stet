@@ -1,11 +1,13 @@
 // Everything that the input files say, checked against each other.
 import ./cast { Cast }
 import ./itinerary { Itinerary }
+import ./limits { Limit }
 import ./payslips { Payment }
 import ./rules { Rules }
 
 pub data Tour {
   rules: Rules,
+  limits: List<Limit>,
   itinerary: Itinerary,
   cast: Cast,
   payments: List<List<Payment>>,  // each performer's, in the order of the cast
@@ -14,9 +16,10 @@ pub data Tour {
 // `contents` returns the text of the input file that has the given name.
 pub fn read<E>(contents: fn(Str) -> Text fails E) -> Tour {
   var table = rules.read(contents(rules.file))
+  day_limits = limits.read(contents(limits.file), table)
   schedule = itinerary.read(contents(itinerary.file), edit table)
   var company = cast.read(contents(cast.file), schedule.span, edit table)
   company.read_absences(contents(cast.absences_file), edit table)
   payments = payslips.read(contents(payslips.file), company, schedule, edit table)
-  Tour { rules: table, itinerary: schedule, cast: company, payments }
+  Tour { rules: table, limits: day_limits, itinerary: schedule, cast: company, payments }
 }

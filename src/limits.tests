@@ -1,0 +1,65 @@
+import ./fixtures { Files, refusal }
+import ./spans { all_time, calendar_year }
+
+fn found(files: Files, period: Span = all_time) -> List<Text> {
+  files.statement(period).notices.map(notice => {
+    standing = if notice.first_over is some(date) { "over on {date}" } else { "near" }
+    "{standing}, {notice.peak_days} in {notice.peak_window}"
+  })
+}
+
+test "a breach that spans the new year shows on both years' statements" {
+  files = Files { limits: "Visa,UK,midnight,4,6,3,everyone" }
+  expect found(files, calendar_year(each(2026, 2027)))
+    == ["over on 2027-01-03, 5 in 2026-12-29 to 2027-01-03"]
+}
+
+test "using every allowed day is a warning, and one day under the warning level is nothing" {
+  expect found(Files { limits: "Visa,UK,midnight,5,180,5,everyone" })
+    == ["near, 5 in 2026-12-26 to 2027-01-03"]
+  expect found(Files { limits: "Visa,UK,midnight,6,180,6,everyone" }) == []
+}
+
+test "a limit counts days in its own way, and a journey inside its area only once" {
+  (area, counting, used) = each(
+    ("UK", "any_part", 6),
+    ("UK", "whole_day", 4),
+    ("MA", "duty", 2),
+    ("MA; uk", "any_part", 9),
+    ("MA;UK", "whole_day", 7),
+  )
+  statement = Files { limits: "Stay,{area},{counting},90,180,1,everyone" }.statement()
+  expect statement.notices.map(notice => notice.peak_days) == [used]
+}
+
+test "a holiday before the tour counts until it leaves the window" {
+  absences = "Ann,2026-12-05,,leave,London,UK"
+  expect found(Files { absences, limits: "Visa,UK,midnight,6,30,6,everyone" })
+    == ["near, 6 in 2026-12-05 to 2027-01-03"]
+  expect found(Files { absences, limits: "Visa,UK,midnight,6,29,6,everyone" }) == []
+}
+
+test "an earlier and larger breach doesn't hide a later one" {
+  absences = "Ann,2026-06-01,2026-06-20,leave,London,UK"
+  expect found(Files { absences, limits: "Visa,UK,midnight,4,10,4,everyone" }) == [
+    "over on 2026-06-05, 10 in 2026-06-01 to 2026-06-10",
+    "over on 2027-01-03, 5 in 2026-12-25 to 2027-01-03",
+  ]
+}
+
+test "a limit on visitors spares those who live there" {
+  cast = "Bo,London,UK,,"
+  expect found(Files { cast, limits: "Visa,UK,midnight,4,6,3,visitors" }) == []
+  expect found(Files { cast, limits: "Tax,UK,midnight,4,6,3,everyone" }).size == 1
+  expect found(Files { limits: "Visa,UK,midnight,4,6,3,visitors" }).size == 1
+}
+
+test "a limit that could never give a warning in time is refused" {
+  (limits, ending) = each(
+    ("Visa,UK,midnight,180,90,80,everyone", "max_days has to be less than window_days"),
+    ("Visa,UK,midnight,90,180,91,everyone", "warn_at can't be more than max_days"),
+    ("Visa,UK;GB,midnight,90,180,80,everyone", `no standard row for the jurisdiction "GB"`),
+    ("Visa,,midnight,90,180,80,everyone", `no standard row for the jurisdiction ""`),
+  )
+  expect refusal(() => { _ = Files { limits }.tour() }).ends_with(ending)
+}
