@@ -19,7 +19,8 @@ pub fn write(table: Table, statements: [Statement]) -> Text {
     for row in rows(table, statement) { writer.write_row([statement.performer.name] + row) }
   }
 
-  writer.take_text()
+  // Without the byte-order mark, Excel garbles accented names.
+  "\u{feff}{writer.take_text()}"
 }
 
 const figure_headings = "days_present duty_days salary fees earnings allowance_days allowances"

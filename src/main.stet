@@ -4,19 +4,20 @@ import io
 import system
 import time { Date, Year }
 import ./exports
+import ./report
 import ./sheets { Mistake }
 import ./spans { Span, all_time }
-import ./statements
+import ./statements { Statement }
 import ./tour
 
 // Works out each performer's days, earnings and allowances by place.
 data Options {
-  folder: cli.File,    // the folder that holds the tour's CSV files
-  performer: Text?,    // report on just this performer
-  year: Year?,         // report on one calendar year
-  from: Date?,         // the first date to report on
-  to: Date?,           // the last date to report on
-  csv: exports.Table,  // print this table as CSV
+  folder: cli.File,     // the folder that holds the tour's CSV files
+  performer: Text?,     // report on just this performer
+  year: Year?,          // report on one calendar year
+  from: Date?,          // the first date to report on
+  to: Date?,            // the last date to report on
+  csv: exports.Table?,  // print this table as CSV, in place of the statements
 }
   where year is none or (from is none and to is none), "--year can't be used with --from or --to",
     (from else all_time.first) <= (to else all_time.last), "--from is after --to"
@@ -39,6 +40,19 @@ fn complain(exit_code: u8, message: Str) -> u8 {
   io.report(exit_code, "tourdays: {system.unquoted_line(message)}")
 }
 
+fn print(prepared: [Statement], csv: exports.Table?) {
+  output = if csv is some(table) { exports.write(table, prepared) } else { report.write(prepared) }
+  io.with_stdout(add => add(output))
+  if csv is none { return }
+
+  // A table has no room for remarks, and whoever only exports still has to see them.
+  for statement in prepared {
+    for remark in report.remarks(statement) {
+      Log.line(system.unquoted_line("{statement.performer.name}: {remark}"))
+    }
+  }
+}
+
 fn main() -> u8 {
   options = cli.read<Options>("tourdays") catch e { return cli.report(e) }
   input = tour.read(name => io.read_text("{options.folder.path()}/{name}")) catch e {
@@ -55,7 +69,6 @@ fn main() -> u8 {
   }
 
   prepared = positions.map(position => statements.prepare(input, position, options.period()))
-  output = exports.write(options.csv, prepared)
-  io.with_stdout(add => add(output)) catch e { return complain(3, "the output is incomplete: {e}") }
+  print(prepared, options.csv) catch e { return complain(3, "the output is incomplete: {e}") }
   0
 }

@@ -41,3 +41,62 @@ test "options that make no sense exit with 2" with scenarios {
     expect result.exit_code == 2 and result.stdout == "" and result.stderr.contains(message)
   })
 }
+
+test "each table is clean CSV, and notices go to standard error" with scenarios {
+  files = Files {
+    payslips: "Ann,2027-01-07,salary,2026-12-26,2027-01-05,9000,,",
+    limits: "Visa,UK,midnight,4,6,3,visitors",
+  }
+
+  figures = "days_present,duty_days,salary,fees,earnings,allowance_days,allowances"
+  (table, header, first_row) = each(
+    ("jurisdictions", "jurisdiction,{figures}", "MA,4,2,2000.00,0.00,2000.00,3,190.00"),
+    ("cities", "city,jurisdiction,{figures}", "Boston,MA,4,2,2000.00,0.00,2000.00,3,190.00"),
+    (
+      "days",
+      "date,kind,start_city,start_jurisdiction,end_city,end_jurisdiction",
+      "2026-12-26,rehearsal,New York,NY,New York,NY",
+    ),
+    ("allowances", "date,city,jurisdiction,rate,amount", "2026-12-27,Boston,MA,travel,50.00"),
+    (
+      "pay",
+      "line,paid,kind,from,to,city,jurisdiction,duty_days,amount",
+      "2,2027-01-07,salary,2026-12-26,2027-01-05,New York,NY,2,2000.00",
+    ),
+    (
+      "notices",
+      "limit,max_days,window_days,from,to,first_over,peak_days,peak_from,peak_to",
+      "Visa,4,6,2027-01-01,2027-01-05,2027-01-03,5,2026-12-29,2027-01-03",
+    ),
+  )
+  with_tour(files, () => {
+    result = run_command("tour --csv {table}")
+    expect result.exit_code == 0
+    expect result.stdout.starts_with("\u{feff}performer,{header}\nAnn,{first_row}\n")
+    expect result.stderr.starts_with("Ann: OVER THE LIMIT from 2027-01-03")
+  })
+}
+
+test "with no options, everyone gets a statement of their own pay" with scenarios {
+  files = Files {
+    cast: "Ann,New York,NY,,\nBo,Boston,MA,,",
+    payslips: "Bo,2027-01-07,fee,2026-12-28,,90,,",
+  }
+
+  with_tour(files, () => {
+    output = run_command("tour").stdout
+    expect output.lines().filter(line => line.starts_with("==") or line.starts_with("Pay"))
+      == ["== Ann ==", "Pay received: 0.00", "== Bo ==", "Pay received: 90.00"]
+  })
+}
+
+test "in a spreadsheet, a name can't be a formula, and a correction is still a number"
+    with scenarios {
+  with_tour(
+    Files { cast: "=Ann,New York,NY,,", payslips: "=Ann,2027-01-07,fee,2026-12-28,,-90,," },
+    () => {
+      expect run_command("tour --csv jurisdictions").stdout.lines()[1]
+        == `"'=Ann","MA","4","2","0.00","-90.00","-90.00","3","190.00"`
+    },
+  )
+}

@@ -1,0 +1,96 @@
+// Lays out statements for people to read.
+import printf { replace_control_chars }
+import unicode { Align }
+import ./days { Kind }
+import ./limits { Notice }
+import ./money { Money }
+import ./spans { Span, all_time }
+import ./statements { Statement }
+import ./totals { Figures }
+
+pub fn write(statements: [Statement]) -> Text {
+  statements.map(statement => page(statement)).join("\n\n")
+}
+
+fn page(statement: Statement) -> Text {
+  Statement { performer, period, .. } = statement
+  heading = paragraph([
+    "== {performer.name} ==",
+    "Home: {performer.home}",
+    "Period: {describe_period(period)}",
+    "Days: {describe_days(statement)}",
+    "Pay received: {figure(statement.payments.sum(payment => payment.amount))}",
+  ])
+  all_clear = if statement.notices.is_empty() { "No day limit is near.\n" } else { "" }
+  "{heading}\n{places_table(statement)}\n{all_clear}{paragraph(remarks(statement))}"
+}
+
+// What a reader of the figures mustn't miss, one sentence or two for each.
+pub fn remarks(statement: Statement) -> List<Text> {
+  statement.notices.map(notice => describe_notice(notice))
+}
+
+fn paragraph(lines: [Text]) -> Text {
+  lines.map(line => "{replace_control_chars(line)}\n").join("")
+}
+
+fn figure(amount: Money) -> Text { amount.text().with_commas() }
+
+fn describe_period(period: Span) -> Text {
+  match (period.first == all_time.first, period.last == all_time.last) {
+    (true, true) => "the whole tour"
+    (true, false) => "up to {period.last}"
+    (false, true) => "from {period.first}"
+    (false, false) => "{period}"
+  }
+}
+
+fn describe_days(statement: Statement) -> Text {
+  parts = Kind.all.filter_map(kind => {
+    count = statement.ledger.days.count(day => day.kind == kind)
+    if count == 0 { none } else { "{count} {kind.name.replace("_", " ")}" }
+  })
+
+  if parts.is_empty() { "none" } else { parts.join(", ") }
+}
+
+fn places_table(statement: Statement) -> Text {
+  var rows: List<List<Text>> = [
+    ["Place", "Present", "Duty", "Salary", "Fees", "Earnings", "Allow. days", "Allowances"],
+  ]
+  for region in statement.jurisdictions {
+    rows.push(row(region.area.jurisdiction, region.days_present, region.figures))
+    for line in statement.cities {
+      if line.area.jurisdiction == region.area.jurisdiction and line.area.city is some(city) {
+        rows.push(row("  {city}", line.days_present, line.figures))
+      }
+    }
+  }
+
+  rows.push(row("Total", statement.ledger.days.size, statement.ledger.total()))
+  unicode.format_table(rows, [Align.left] + List.filled(rows[0].size - 1, Align.right))
+}
+
+fn row(name: Str, days_present: Int, figures: Figures) -> List<Text> {
+  [
+    name,
+    "{days_present}",
+    "{figures.duty_days}",
+    figure(figures.salary),
+    figure(figures.fees),
+    figure(figures.earnings()),
+    "{figures.allowance_days}",
+    figure(figures.allowances),
+  ]
+}
+
+fn describe_notice(notice: Notice) -> Text {
+  Notice { limit, during, peak_days, peak_window, first_over } = notice
+  rule = "{limit.name} ({limit.max_days.with_noun("day")} in any {limit.window_days})"
+  peak = "{peak_days.with_noun("day")} in {peak_window}"
+  if first_over is some(date) {
+    "OVER THE LIMIT from {date}: {rule}. Peak: {peak}, {peak_days - limit.max_days} too many."
+  } else {
+    "Near the limit from {during.first}: {rule}. Peak: {peak}, {limit.max_days - peak_days} to spare."
+  }
+}

@@ -1,0 +1,40 @@
+import ./fixtures { Files }
+import ./spans { calendar_year }
+
+test "a statement shows days, totals by place and notices" {
+  files = Files {
+    payslips: "Ann,2027-01-07,salary,2026-12-26,2027-01-05,9000,,\nAnn,2027-01-07,fee,2026-12-28,,90,,",
+    limits: "Visa,UK,midnight,4,6,3,visitors\nTax,MA,any_part,5,365,3,visitors",
+  }
+
+  expect page(files.statement()) == """
+    == Ann ==
+    Home: New York (NY)
+    Period: the whole tour
+    Days: 5 show, 1 rehearsal, 3 travel, 1 rest, 1 layoff
+    Pay received: 9,090.00
+
+    Place       Present  Duty    Salary   Fees  Earnings  Allow. days  Allowances
+    MA                4     2  2,000.00  90.00  2,090.00            3      190.00
+      Boston          4     2  2,000.00  90.00  2,090.00            3      190.00
+    NY                4     2  2,000.00   0.00  2,000.00            0        0.00
+      New York        4     2  2,000.00   0.00  2,000.00            0        0.00
+    UK                5     5  5,000.00   0.00  5,000.00            6      550.00
+      London          5     5  5,000.00   0.00  5,000.00            6      550.00
+    Total            11     9  9,000.00  90.00  9,090.00            9      740.00
+
+    OVER THE LIMIT from 2027-01-03: Visa (4 days in any 6). Peak: 5 days in 2026-12-29 to 2027-01-03, 1 too many.
+    Near the limit from 2026-12-29: Tax (5 days in any 365). Peak: 4 days in 2026-12-26 to 2026-12-30, 1 to spare.
+
+    """
+}
+
+test "a year with nothing in it still has a statement" {
+  text = page(Files {}.statement(calendar_year(2020)))
+  expect text.contains("Period: 2020-01-01 to 2020-12-31\nDays: none\nPay received: 0.00\n")
+  expect text.ends_with("No day limit is near.\n")
+}
+
+test "a name can't send commands to the terminal" {
+  expect not page(Files { cast: "A\u{1b}[2J,B\u{1b}[2J,NY,," }.statement()).contains("\u{1b}")
+}
