@@ -4,6 +4,7 @@ import unicode { Align }
 import ./days { Kind }
 import ./limits { Notice }
 import ./money { Money }
+import ./queries { Query }
 import ./spans { Span, all_time }
 import ./statements { Statement }
 import ./totals { Figures }
@@ -28,6 +29,7 @@ fn page(statement: Statement) -> Text {
 // What a reader of the figures mustn't miss, one sentence or two for each.
 pub fn remarks(statement: Statement) -> List<Text> {
   statement.notices.map(notice => describe_notice(notice))
+    + statement.queries.map(query => "Check: {describe_query(query)}")
 }
 
 fn paragraph(lines: [Text]) -> Text {
@@ -92,5 +94,15 @@ fn describe_notice(notice: Notice) -> Text {
     "OVER THE LIMIT from {date}: {rule}. Peak: {peak}, {peak_days - limit.max_days} too many."
   } else {
     "Near the limit from {during.first}: {rule}. Peak: {peak}, {limit.max_days - peak_days} to spare."
+  }
+}
+
+fn describe_query(query: Query) -> Text {
+  match query {
+    :no_duty_days(source) => "{source} covers no duty day, so its salary is placed at home."
+    :fee_elsewhere(source, venue) =>
+      "{source} has a fee in {venue}, but that day isn't counted there."
+    :repeated(source, first) => "{source} repeats line {first.line}. Both are counted."
+    :unpaid_duty(count, between) => "no salary covers {count.with_noun("duty day")} ({between})."
   }
 }

@@ -3,13 +3,18 @@ import csv
 import unicode
 
 pub data Source { file: Text, line: Int }
+
+pub Source is Shown {
+  fn text(self) -> Text { "{@file}, line {@line}" }
+}
+
 pub data Row<T> { source: Source, cells: T }
 
 // Something in an input file that its author has to correct.
 pub data Mistake { source: Source, message: Text }
 
 pub Mistake is Shown {
-  fn text(self) -> Text { "{@source.file}, line {@source.line}: {@message}" }
+  fn text(self) -> Text { "{@source}: {@message}" }
 }
 
 pub fn Source.mistake(self, message: Str) -> Mistake { Mistake { source: self, message } }

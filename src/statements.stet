@@ -5,6 +5,7 @@ import ./days
 import ./earnings
 import ./limits { Notice }
 import ./payslips { Payment }
+import ./queries { Query }
 import ./spans { Span }
 import ./totals { Ledger, Line }
 import ./tour { Tour }
@@ -17,6 +18,7 @@ pub data Statement {
   cities: List<Line>,
   jurisdictions: List<Line>,
   notices: List<Notice>,
+  queries: List<Query>,
 }
 
 spec fn cents_received(payments: [Payment], period: Span) -> Int {
@@ -52,8 +54,14 @@ pub fn prepare(tour: Tour, position: Size, period: Span) -> Statement {
     shares: earnings.apportion_all(payments, record, performer.home),
   }
 
-  cities = ledger.lines(:city, tour.rules)
-  jurisdictions = ledger.lines(:jurisdiction, tour.rules)
-  notices = limits.notices(tour.limits, record, performer.home)
-  Statement { performer, period, payments, ledger, cities, jurisdictions, notices }
+  Statement {
+    performer,
+    period,
+    payments,
+    ledger,
+    cities: ledger.lines(:city, tour.rules),
+    jurisdictions: ledger.lines(:jurisdiction, tour.rules),
+    notices: limits.notices(tour.limits, record, performer.home),
+    queries: queries.find(tour.payments[position], record, period),
+  }
 }
