@@ -4,6 +4,7 @@
 SPEC.md is silent on these. Each has the answer that the program gives today.
 
 - **Which days are duty days?** Shows, rehearsals and company travel. Rest, sickness, leave and layoffs aren't. Some tax offices count rest days too.
+- **Can a day have work in one city and end in another?** No. A day has a start and an end, and its duty counts where it ends. For a matinee followed by a night journey, list the travel on the next day. Places passed through aren't counted.
 - **Is salary apportioned slip by slip, or over the year?** Slip by slip, over the duty days of the slip's own period, so a raise stays where it was earned.
 - **Where does salary go if its period has no duty day,** as in a week of paid leave? To the performer's home, and the statement points it out.
 - **Which year has a slip that's earned in December and paid in January?** The year in which it was paid, since earnings add up to pay *received*. Its places are still December's.
@@ -26,3 +27,6 @@ SPEC.md is silent on these. Each has the answer that the program gives today.
 - Travelling home straight from leave earns no allowance. Travelling from leave to rejoin the company does.
 - A salary's odd cents go to the cities with the largest remainders, and in a tie to the one that was worked first.
 - A limit gives one notice for each unbroken run of dates at or above its warning level. The window that it names is the first of the fullest, and never starts before the record does.
+- A salary whose period runs past the itinerary or the engagement is shared in full among the duty days that are known.
+- A fee doesn't change its day: a rest day stays one, and a fee's named place gains no day of presence.
+- CSV output begins with a byte-order mark, and a name that a spreadsheet would run as a formula gets a leading apostrophe.
