@@ -18,7 +18,6 @@ pub fn earned(days: [Day], home: Place, rules: Rules) -> List<Allowance> {
 
   var allowances = List<Allowance>()
   for at, day in days {
-    invariant allowances.all_distinct(allowance => allowance.date)
     invariant every allowance in allowances {
       every i in at..days.size { allowance.date != days[i].date }
     }

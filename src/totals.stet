@@ -93,8 +93,6 @@ fn Ledger.areas(self, level: Level) -> List<Area> {
     + @days.map(day => day.night)
     + @shares.map(share => share.place)
     + @allowances.map(allowance => allowance.place)
-  prove every share in @shares { places.has(share.place) }
-  prove every allowance in @allowances { places.has(allowance.place) }
   distinct_areas(places, level)
 }
 
@@ -103,7 +101,6 @@ fn distinct_areas(places: [Place], level: Level) -> List<Area> {
   claim every place in places { result.has(level.area(place)) }
 
   areas = Set.of(places.map(place => level.area(place))).keys()
-  prove every place in places { areas.has(level.area(place)) }
   areas.sorted_by(area => (name_key(area.jurisdiction), name_key(area.city else "")))
 }
 

@@ -36,6 +36,7 @@ pub fn stretches(totals: [Int], threshold: Int) -> List<Stretch> {
 
   var found = List<Stretch>(), next = 0
   while next < totals.size {
+    // No window that has been passed was missed.
     invariant every at in 0..next {
       totals[at] < threshold or any stretch in found { covers(stretch, at, totals) }
     }
