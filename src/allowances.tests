@@ -38,3 +38,9 @@ test "rejoining the company is paid as travel, but going home from a holiday isn
   expect paid_on("2027-01-02", "Ann,2027-01-01,,leave,Buffalo,NY") == ["London travel 75.00"]
   expect paid_on("2027-01-04", "Ann,2027-01-03,,leave,Buffalo,NY") == []
 }
+
+test "one performer's home is a night away for another" {
+  statement = Files { cast: "Ann,New York,NY,,\nBo,Boston,MA,,2026-12-29" }.statement(position: 1)
+  expect statement.ledger.allowances.map(paid => "{paid.date} {paid.place.city}")
+    == ["2026-12-26 New York", "2026-12-27 New York"]
+}

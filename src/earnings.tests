@@ -41,3 +41,12 @@ test "pay belongs to the year it was received, but to the places where it was ea
   expect shares(december, period: calendar_year(2026)).is_empty()
   expect shares(december, period: calendar_year(2027)) == shares(december)
 }
+
+test "salary with no duty day goes to the performer's own home" {
+  files = Files {
+    cast: "Ann,New York,NY,,\nBo,London,UK,,",
+    payslips: "Bo,2027-01-02,salary,2026-12-29,2026-12-29,50,,",
+  }
+
+  expect files.statement(position: 1).ledger.shares.map(share => share.place.city) == ["London"]
+}

@@ -34,6 +34,7 @@ const itinerary_rows = """
 
 // The rows of each input file, without its header.
 pub data Files {
+  more_rules: Text = "",  // these follow the rows of `rules_csv`
   itinerary: Text = itinerary_rows,
   cast: Text = "Ann,New York,NY,,",
   absences: Text = "",
@@ -43,7 +44,7 @@ pub data Files {
 
 pub fn Files.by_name(self) -> Map<Text, Text> {
   var files = Map<Text, Text>()
-  files["rules.csv"] = rules_csv
+  files["rules.csv"] = rules_csv + @more_rules
   files["itinerary.csv"] = "from,to,activity,city,jurisdiction\n{@itinerary}"
   files["cast.csv"] = "performer,home_city,home_jurisdiction,joined,left\n{@cast}"
   files["absences.csv"] = "performer,from,to,reason,city,jurisdiction\n{@absences}"
@@ -58,9 +59,8 @@ pub fn Files.tour(self) -> Tour {
   tour.read(name => files[name])
 }
 
-// Returns the first performer's statement.
-pub fn Files.statement(self, period: Span = all_time) -> Statement {
-  statements.prepare(@tour(), 0, period)
+pub fn Files.statement(self, period: Span = all_time, position: Size = 0) -> Statement {
+  statements.prepare(@tour(), position, period)
 }
 
 pub fn date(text: Str) -> Date { Date.parse(text) else panic("that isn't a date") }

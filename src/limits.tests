@@ -54,6 +54,33 @@ test "a limit on visitors spares those who live there" {
   expect found(Files { limits: "Visa,UK,midnight,4,6,3,visitors" }).size == 1
 }
 
+test "a limit on visitors goes by each performer's own home, in any of its jurisdictions" {
+  files = Files {
+    cast: "Ann,New York,NY,,\nBo,London,UK,,\nCy,Boston,MA,,",
+    limits: "Visa,MA;UK,midnight,4,6,3,visitors",
+  }
+
+  expect [0, 1, 2].map(position => files.statement(position: position).notices.size) == [1, 0, 0]
+}
+
+test "every limit is checked, however many there are" {
+  names = List.filled_by(40, number => "Limit {number}")
+  limits = names.map(name => "{name},UK,midnight,4,6,3,everyone").join("\n")
+  expect Files { limits }.statement().notices.map(notice => notice.limit.name) == names
+}
+
+test "a duty day counts toward a limit where it ends" {
+  expect found(Files { limits: "Work,UK,duty,4,10,4,everyone" })
+    == ["over on 2027-01-03, 5 in 2026-12-26 to 2027-01-03"]
+}
+
+test "a day of absence counts as presence, but not as duty" {
+  absences = "Ann,2027-01-01,,{each("sick", "leave")},,"
+  (counting, used) = each(("any_part", 6), ("midnight", 5), ("whole_day", 4), ("duty", 4))
+  statement = Files { absences, limits: "Stay,UK,{counting},90,180,1,everyone" }.statement()
+  expect statement.notices.map(notice => notice.peak_days) == [used]
+}
+
 test "a limit that could never give a warning in time is refused" {
   (limits, ending) = each(
     ("Visa,UK,midnight,180,90,80,everyone", "max_days has to be less than window_days"),

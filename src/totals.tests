@@ -28,3 +28,15 @@ test "a journey inside a jurisdiction is in both cities, but is one day of the j
     == ["Buffalo 2 1 0.00 0.00 2 120.00", "New York 2 1 0.00 0.00 0 0.00"]
   expect statement.jurisdictions.map(summary) == ["NY 2 2 0.00 0.00 2 120.00"]
 }
+
+test "a stay of three nights is four, three or two days, by its jurisdiction's rule" {
+  (counting, days_present) = each(("any_part", 4), ("midnight", 3), ("whole_day", 2))
+  files = Files {
+    more_rules: "FR,,,{counting},1,1",
+    itinerary: "2026-03-01,2026-03-03,show,Paris,FR",
+  }
+
+  statement = files.statement()
+  expect summary(statement.jurisdictions[0]) == "FR {days_present} 3 0.00 0.00 3 3.00"
+  expect summary(statement.cities[0]) == "Paris {days_present} 3 0.00 0.00 3 3.00"
+}
