@@ -47,9 +47,14 @@ fn print(prepared: [Statement], csv: exports.Table?) {
 
   // A table has no room for remarks, and whoever only exports still has to see them.
   for statement in prepared {
-    for remark in report.remarks(statement) {
-      Log.line(system.unquoted_line("{statement.performer.name}: {remark}"))
-    }
+    for remark in report.remarks(statement) { warn("{statement.performer.name}: {remark}") }
+  }
+}
+
+// `Log.line` would ignore a failed write, and silence reads as an all-clear.
+fn warn(message: Str) {
+  if Stderr.write("{system.unquoted_line(message)}\n") is :failed(reason) {
+    fail io.Error { path: "standard error", reason }
   }
 }
 
