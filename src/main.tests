@@ -1,6 +1,10 @@
 // These tests run the real main on a simulated machine.
 import server/scenarios { CommandResult, run_command, write_file }
 import ./fixtures { Files, rules_csv }
+import ./model { Warning }
+import ./model_tables { Expected, rows_of }
+import ./money { Money }
+import ./worlds { Cap, Period, Region, Town, World, on }
 
 fn with_tour(files: Files, scene: fn()) {
   scenarios.run(main, autostart: false, () => {
@@ -99,4 +103,102 @@ test "in a spreadsheet, a name can't be a formula, and a correction is still a n
         == `"'=Ann","MA","4","2","0.00","-90.00","-90.00","3","190.00"`
     },
   )
+}
+
+fn period_options(period: Period) -> Text {
+  match period {
+    :whole_tour => ""
+    :this_year => "--year 2026"
+    :next_year => "--year 2027"
+    :dates(from, extra_days) => "--from {on(from)} --to {on(from + extra_days)}"
+  }
+}
+
+// The lines of a page that give money, places or limits, with one space between words.
+fn expected_page(name: Str, expected: Expected) -> List<Text> {
+  received = Money.units(expected.slips().sum(slip => Int(slip.cents)))
+  var lines: List<Text> = ["== {name} ==", "Pay received: {received}"]
+  for region in Region.all {
+    if expected.totals(region.towns()) is some(totals) { lines.push("{region.name} {totals}") }
+    for town in region.towns() {
+      if expected.totals([town]) is some(totals) { lines.push("{town.city} {totals}") }
+    }
+  }
+
+  lines.push("Total {expected.days().size} {expected.figures(Town.all)}")
+  warnings = expected_warnings(expected)
+  if warnings.is_empty() { lines.push("No day limit is near.") }
+  lines.map(line => line.replace(",", " ")) + warnings
+}
+
+fn expected_warnings(expected: Expected) -> List<Text> {
+  var lines = List<Text>()
+  for number, cap in expected.model.world.caps {
+    for warning in expected.model.warnings(cap) { lines.push(sentence("L{number}", cap, warning)) }
+  }
+
+  lines
+}
+
+fn sentence(name: Str, cap: Cap, warning: Warning) -> Text {
+  rule = "{name} ({cap.max_days().with_noun("day")} in any {cap.window()})"
+  window = Span { first: on(warning.peak_from), last: on(warning.peak_to) }
+  peak = "{warning.peak.with_noun("day")} in {window}"
+  details = "{rule}. Peak: {peak}, {(warning.peak - cap.max_days()).abs()}"
+  match warning.first_over {
+    some(at) => "OVER THE LIMIT from {on(at)}: {details} too many."
+    none => "Near the limit from {on(warning.from)}: {details} to spare."
+  }
+}
+
+// Drops the padding of columns, and the commas in large amounts.
+fn plain(line: Str) -> Text { line.replace(",", "").words().list().join(" ") }
+
+fn is_modeled(line: Str) -> Bool {
+  line.cut(' ').0 is not "" | "Home:" | "Period:" | "Days:" | "Place" | "Check:"
+}
+
+test "the printed figures and warnings match the model" (world: World, period: Period)
+    with scenarios {
+  var expected = List<Text>()
+  for position in 0..world.cast.size {
+    expected += expected_page("P{position}", Expected(world, position, period.span()))
+  }
+
+  with_tour(world.files(), () => {
+    result = run_command("tour {period_options(period)}")
+    printed = result.stdout.lines().map(line => plain(line))
+    expect result.exit_code == 0
+    expect printed.filter(line => is_modeled(line)) == expected.map(line => plain(line))
+  })
+}
+
+test "one performer's export has their own rows and all of their warnings" (
+  world: World,
+  period: Period,
+  table: exports.Table,
+) with scenarios {
+  with_tour(world.files(), () => {
+    for position in 0..world.cast.size {
+      (name, expected) = ("P{position}", Expected(world, position, period.span()))
+      result = run_command("tour --performer {name} --csv {table.name} {period_options(period)}")
+      expect result.exit_code == 0
+      expect rows_of(result.stdout) == expected.rows(table).map(row => "{name},{row}")
+      warnings = result.stderr.lines().filter(line => not line.starts_with("{name}: Check:"))
+      expect warnings.map(line => copy line)
+        == expected_warnings(expected).map(warning => "{name}: {warning}")
+    }
+  })
+}
+
+test "a period may be open at either end, and the two parts hold all of the pay" with scenarios {
+  (option, period, pay) = each(
+    ("--to 2026-12-31", "up to 2026-12-31", "10.00"),
+    ("--from 2027-01-01", "from 2027-01-01", "20.00"),
+  )
+  payslips = "Ann,2026-12-31,fee,2026-12-28,,10,,\nAnn,2027-01-01,fee,2026-12-28,,20,,"
+  with_tour(Files { payslips }, () => {
+    output = run_command("tour {option}").stdout
+    expect output.contains("Period: {period}\n") and output.contains("Pay received: {pay}\n")
+  })
 }

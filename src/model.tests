@@ -114,3 +114,27 @@ pub fn Model.counted(self, cap: Cap) -> List<Int> {
   towns = Town.all.filter(town => cap.regions().has(town.region))
   @record().filter(at => @counts(at, cap.counting.name, towns))
 }
+
+pub data Warning { from: Int, to: Int, first_over: Int?, peak: Int, peak_from: Int, peak_to: Int }
+
+pub fn Model.warnings(self, cap: Cap) -> List<Warning> {
+  if not @is_bound(cap) { return [] }
+
+  (record, counted) = (@record(), @counted(cap))
+  windows = record.map(end => (end, counted.count(at => end - cap.window() < at <= end)))
+  var warnings = List<Warning>()
+  for run in windows.split_where(((_, used)) => used < cap.warn_at) {
+    peak = run.map(((_, used)) => used).max() else continue
+    peak_to = run.filter(((_, used)) => used == peak)[0].0
+    warnings.push(Warning {
+      from: run[0].0,
+      to: run[run.size - 1].0,
+      first_over: run.filter(((_, used)) => used > cap.max_days()).map(((end, _)) => end).min(),
+      peak,
+      peak_from: max(peak_to + 1 - cap.window(), record[0]),
+      peak_to,
+    })
+  }
+
+  warnings
+}

@@ -2,7 +2,7 @@
 // days from the start of the tour, which is three days before the new year.
 import time { Date }
 import ./cast { Reason }
-import ./fixtures { Files }
+import ./fixtures { Files, date }
 import ./itinerary { Activity }
 import ./limits { Audience, Measure }
 import ./money { Money }
@@ -18,6 +18,8 @@ pub table Town | region: Region | city: Str {
   north_port   | :north         | "Port"
   south_hill   | :south         | "Hill"
 }
+
+pub fn Region.towns(self) -> List<Town> { Town.all.filter(town => town.region == self) }
 
 pub type Few = Int where 1 <= it <= 4
 pub type Offset = Int where 0 <= it <= 12
@@ -60,8 +62,8 @@ pub type Period = whole_tour | this_year | next_year | dates(from: Offset, extra
 pub fn Period.span(self) -> Span {
   match self {
     :whole_tour => all_time
-    :this_year => spans.calendar_year(2026)
-    :next_year => spans.calendar_year(2027)
+    :this_year => Span { first: date("2026-01-01"), last: date("2026-12-31") }
+    :next_year => Span { first: date("2027-01-01"), last: date("2027-12-31") }
     :dates(from, extra_days) => Span { first: on(from), last: on(from + extra_days) }
   }
 }
