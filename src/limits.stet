@@ -73,37 +73,105 @@ fn Limit.counts(self, day: Day) -> Bool {
   }
 }
 
-// `record` has to be all of a performer's days, and not one year's, or windows would be cut short.
-pub fn notices(limits: [Limit], record: [Day], home: Place) -> List<Notice> {
-  proved require days.are_consecutive(record)
+// The claims use these in place of `binds` and `counts`, so that a slip in those is caught.
+spec fn applies(limit: Limit, home: Place) -> Bool {
+  match limit.applies_to {
+    :everyone => true
+    :visitors => every name in limit.jurisdictions { name != home.jurisdiction }
+  }
+}
 
-  limits.filter(limit => limit.binds(home)).flat_map(limit => check(limit, record))
+spec fn uses_a_day(limit: Limit, day: Day) -> Bool {
+  wakes_inside = limit.jurisdictions.has(day.morning.jurisdiction)
+  sleeps_inside = limit.jurisdictions.has(day.night.jurisdiction)
+  match limit.counting {
+    :any_part => wakes_inside or sleeps_inside
+    :midnight => sleeps_inside
+    :whole_day => wakes_inside and sleeps_inside
+    :duty => sleeps_inside and day.kind is :show | :rehearsal | :travel
+  }
 }
 
 // The days that count toward a limit in the window that ends with `record[last]`.
 spec fn days_used(limit: Limit, record: [Day], last: Int) -> Int {
-  record[max(last + 1 - limit.window_days, 0)..last + 1].count(day => limit.counts(day))
+  record[max(last + 1 - limit.window_days, 0)..last + 1].count(day => uses_a_day(limit, day))
+}
+
+// Whether a notice tells of a window that ends on `date`, without understating it. If the window
+// breaks the limit, the notice says so, and from no later a date.
+spec fn tells_of(notice: Notice, limit: Limit, date: Date, used: Int) -> Bool {
+  notice.limit == limit
+    and notice.during.first <= date <= notice.during.last
+    and notice.peak_days >= used
+    and (used <= limit.max_days or notice.first_over is some(over) and over <= date)
+}
+
+spec fn tells_of_every_window(found: [Notice], limit: Limit, record: [Day]) -> Bool {
+  every last, day in record {
+    used = days_used(limit, record, last)
+    used < limit.warn_at or any notice in found { tells_of(notice, limit, day.date, used) }
+  }
+}
+
+// Whether a notice's peak is the count of the window that it names, and any breach is a real one.
+spec fn is_true_of(notice: Notice, record: [Day]) -> Bool {
+  limit = notice.limit
+  notice.peak_days >= limit.warn_at
+    and (notice.first_over is not none) == (notice.peak_days > limit.max_days)
+    and (any last in 0..record.size { peaks_at(notice, record, last) })
+    and (notice.first_over is none
+      or any last in 0..record.size { is_over_at(notice, record, last) })
+}
+
+spec fn peaks_at(notice: Notice, record: [Day], last: Int) -> Bool {
+  notice.peak_days == days_used(notice.limit, record, last)
+    and notice.peak_window.first == record[max(last + 1 - notice.limit.window_days, 0)].date
+    and notice.peak_window.last == record[last].date
+}
+
+spec fn is_over_at(notice: Notice, record: [Day], last: Int) -> Bool {
+  notice.first_over == record[last].date
+    and days_used(notice.limit, record, last) > notice.limit.max_days
+}
+
+pub spec fn miss_nothing(found: [Notice], limits: [Limit], record: [Day], home: Place) -> Bool {
+  every limit in limits {
+    if applies(limit, home) { tells_of_every_window(found, limit, record) }
+  }
+}
+
+pub spec fn have_no_false_alarm(
+  found: [Notice],
+  limits: [Limit],
+  record: [Day],
+  home: Place,
+) -> Bool {
+  every notice in found {
+    limits.has(notice.limit) and applies(notice.limit, home) and is_true_of(notice, record)
+  }
+}
+
+// `record` has to be all of a performer's days, and not one year's, or windows would be cut short.
+pub fn notices(limits: [Limit], record: [Day], home: Place) -> List<Notice> {
+  proved require days.are_consecutive(record)
+  claim miss_nothing(result, limits, record, home)
+  claim have_no_false_alarm(result, limits, record, home)
+
+  var found = List<Notice>()
+  for at, limit in limits {
+    invariant miss_nothing(found, limits[..at], record, home)
+    invariant have_no_false_alarm(found, limits, record, home)
+
+    if limit.binds(home) { found.append(check(limit, record)) }
+  }
+
+  found
 }
 
 fn check(limit: Limit, record: [Day]) -> List<Notice> {
   proved require days.are_consecutive(record)
-
-  // Every window that reaches the warning level is in a notice, which doesn't understate it.
-  claim every last, day in record {
-    used = days_used(limit, record, last)
-    used < limit.warn_at
-      or any notice in result { notice.during.has(day.date) and notice.peak_days >= used }
-  }
-
-  // A breach is never passed off as a warning, and there are no false alarms.
-  claim every notice in result {
-    (notice.first_over is not none) == (notice.peak_days > limit.max_days)
-  }
-
-  claim every notice in result {
-    notice.peak_days >= limit.warn_at
-      and any last in 0..record.size { notice.peak_days == days_used(limit, record, last) }
-  }
+  claim tells_of_every_window(result, limit, record)
+  claim every notice in result { notice.limit == limit and is_true_of(notice, record) }
 
   totals = windows.counts(record.map(day => limit.counts(day)), limit.window_days)
   prove every last, used in totals { used == days_used(limit, record, last) }
@@ -111,11 +179,13 @@ fn check(limit: Limit, record: [Day]) -> List<Notice> {
 }
 
 fn notice_of(stretch: Stretch, limit: Limit, record: [Day], totals: [Int]) -> Notice {
-  proved require windows.peaks_at_fullest(stretch, totals)
-  claim (result.first_over is not none) == (result.peak_days > limit.max_days)
-  claim result.peak_days == totals[stretch.fullest]
-  claim result.during.first == record[stretch.first].date
-  claim result.during.last == record[stretch.last].date
+  proved require days.are_consecutive(record), totals.size == record.size
+  proved require every last, used in totals { used == days_used(limit, record, last) }
+  proved require windows.peaks_at_fullest(stretch, totals), totals[stretch.fullest] >= limit.warn_at
+  claim result.limit == limit and is_true_of(result, record)
+  claim every at in stretch.first..=stretch.last {
+    tells_of(result, limit, record[at].date, totals[at])
+  }
 
   Stretch { first, fullest, last } = stretch
   window_start = max(fullest + 1 - limit.window_days, 0)

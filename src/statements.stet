@@ -44,6 +44,14 @@ pub fn prepare(tour: Tour, position: Size, period: Span) -> Statement {
   claim cents_allowed(result.cities) == result.ledger.allowances.sum(paid => paid.amount.units)
   claim cents_allowed(result.jurisdictions) == cents_allowed(result.cities)
 
+  // The rest are about this performer's own home and whole record, whatever the period.
+  spec home = tour.cast.performers[position].home
+  spec all_days = days.classify(tour.cast.performers[position], tour.itinerary)
+
+  // Every window of every limit that applies is checked.
+  claim limits.miss_nothing(result.notices, tour.limits, all_days, home)
+  claim limits.have_no_false_alarm(result.notices, tour.limits, all_days, home)
+
   performer = tour.cast.performers[position]
   record = days.classify(performer, tour.itinerary)
   earned = allowances.earned(record, performer.home, tour.rules)
