@@ -21,10 +21,12 @@ pub data Statement {
   queries: List<Query>,
 }
 
+spec fn received(payments: [Payment], period: Span) -> [Payment] {
+  payments.filter(payment => period.first <= payment.paid <= period.last)
+}
+
 spec fn cents_received(payments: [Payment], period: Span) -> Int {
-  payments
-    .filter(payment => period.first <= payment.paid <= period.last)
-    .sum(payment => payment.amount.units)
+  received(payments, period).sum(payment => payment.amount.units)
 }
 
 spec fn cents_earned(lines: [Line]) -> Int {
@@ -47,6 +49,19 @@ pub fn prepare(tour: Tour, position: Size, period: Span) -> Statement {
   // The rest are about this performer's own home and whole record, whatever the period.
   spec home = tour.cast.performers[position].home
   spec all_days = days.classify(tour.cast.performers[position], tour.itinerary)
+
+  // Each payment received in the period is divided in full among the places where it was earned.
+  claim result.payments == received(tour.payments[position], period)
+  claim every payment in result.payments {
+    earnings.adds_up(result.ledger.shares, payment, result.payments)
+      and earnings.reaches_every_place(result.ledger.shares, payment, all_days)
+  }
+
+  claim every share in result.ledger.shares {
+    result.payments.has(share.payment)
+      and earnings.is_rightful(share, all_days, home)
+      and not earnings.is_stray(share, all_days, home)
+  }
 
   // Every window of every limit that applies is checked.
   claim limits.miss_nothing(result.notices, tour.limits, all_days, home)
