@@ -102,7 +102,15 @@ pub fn Rules.optional_place(edit self, city: Str, jurisdiction: Str, source: Sou
   @place(city, jurisdiction, source)
 }
 
-pub fn Rules.counting(self, jurisdiction: Str) -> Counting { @jurisdictions[jurisdiction].counting }
+pub spec fn Rules.listed_counting(self, jurisdiction: Str) -> Counting? {
+  @jurisdictions.get(jurisdiction)?.counting
+}
+
+pub fn Rules.counting(self, jurisdiction: Str) -> Counting {
+  claim @listed_counting(jurisdiction) == result
+
+  @jurisdictions[jurisdiction].counting
+}
 
 // A city's own rates beat its jurisdiction's, and then the latest that have begun apply.
 pub fn Rules.rates(self, place: Place, date: Date) -> Rates {

@@ -46,6 +46,10 @@ pub fn prepare(tour: Tour, position: Size, period: Span) -> Statement {
   claim cents_allowed(result.cities) == result.ledger.allowances.sum(paid => paid.amount.units)
   claim cents_allowed(result.jurisdictions) == cents_allowed(result.cities)
 
+  // Each place's line has just what happened there.
+  claim totals.are_totals_of(result.cities, result.ledger, :city, tour.rules)
+  claim totals.are_totals_of(result.jurisdictions, result.ledger, :jurisdiction, tour.rules)
+
   // The rest are about this performer's own home and whole record, whatever the period.
   spec home = tour.cast.performers[position].home
   spec all_days = days.classify(tour.cast.performers[position], tour.itinerary)

@@ -33,7 +33,63 @@ pub fn Figures.earnings(self) -> Money { @salary + @fees }
 // Days of presence don't add up across places, as a travel day may be in two or in none.
 pub data Line { area: Area, days_present: Int, figures: Figures }
 
+spec fn is_in(place: Place, area: Area) -> Bool {
+  place.jurisdiction == area.jurisdiction and (area.city is none or area.city == place.city)
+}
+
+spec fn is_at_level(area: Area, level: Level) -> Bool {
+  (area.city is none) == (level == :jurisdiction)
+}
+
+spec fn is_presence(day: Day, area: Area, rules: Rules) -> Bool {
+  match rules.listed_counting(area.jurisdiction) {
+    some(:any_part) => is_in(day.morning, area) or is_in(day.night, area)
+    some(:midnight) => is_in(day.night, area)
+    some(:whole_day) => is_in(day.morning, area) and is_in(day.night, area)
+    none => false
+  }
+}
+
+spec fn salary_cents(shares: [Share]) -> Int {
+  shares.sum(share => if share.payment.work is :salary(_) { share.amount.units } else { 0 })
+}
+
+spec fn fee_cents(shares: [Share]) -> Int {
+  shares.sum(share => if share.payment.work is :fee(_, _) { share.amount.units } else { 0 })
+}
+
+// Whether each of a line's figures counts all of the ledger's items in its area, and no others.
+spec fn is_line_of(line: Line, ledger: Ledger, rules: Rules) -> Bool {
+  Line { area, days_present, figures } = line
+  nights = ledger.days.filter(day => is_in(day.night, area))
+  shares = ledger.shares.filter(share => is_in(share.place, area))
+  allowances = ledger.allowances.filter(paid => is_in(paid.place, area))
+  days_present == ledger.days.count(day => is_presence(day, area, rules))
+    and figures.duty_days == nights.count(day => day.kind is :show | :rehearsal | :travel)
+    and figures.salary.units == salary_cents(shares)
+    and figures.fees.units == fee_cents(shares)
+    and figures.allowance_days == allowances.size
+    and figures.allowances.units == allowances.sum(paid => paid.amount.units)
+}
+
+spec fn has_line(lines: [Line], place: Place) -> Bool {
+  any line in lines { is_in(place, line.area) }
+}
+
+// Whether each area that a ledger mentions has exactly one line, with the right figures.
+pub spec fn are_totals_of(lines: [Line], ledger: Ledger, level: Level, rules: Rules) -> Bool {
+  lines.all_distinct(line => line.area)
+    and (every line in lines {
+      is_at_level(line.area, level) and is_line_of(line, ledger, rules)
+    })
+    and (every day in ledger.days { has_line(lines, day.morning) and has_line(lines, day.night) })
+    and (every share in ledger.shares { has_line(lines, share.place) })
+    and (every paid in ledger.allowances { has_line(lines, paid.place) })
+}
+
 pub fn Ledger.total(self) -> Figures {
+  claim result.salary.units == salary_cents(@shares) and result.fees.units == fee_cents(@shares)
+  claim result.duty_days == @days.count(day => day.kind is :show | :rehearsal | :travel)
   claim result.salary.units + result.fees.units == @shares.sum(share => share.amount.units)
   claim result.allowances.units == @allowances.sum(allowance => allowance.amount.units)
   claim result.allowance_days == @allowances.size
@@ -56,6 +112,8 @@ pub fn Ledger.total(self) -> Figures {
 }
 
 pub fn Ledger.lines(self, level: Level, rules: Rules) -> List<Line> {
+  claim are_totals_of(result, self, level, rules)
+
   // Each share and each allowance is counted in exactly one line.
   claim result.sum(line => line.figures.salary.units + line.figures.fees.units)
     == @shares.sum(share => share.amount.units)
@@ -86,6 +144,11 @@ pub fn Ledger.lines(self, level: Level, rules: Rules) -> List<Line> {
 // Lists each area that the ledger mentions, in alphabetical order.
 fn Ledger.areas(self, level: Level) -> List<Area> {
   claim result.all_distinct(area => area)
+  claim every area in result { is_at_level(area, level) }
+  claim every day in @days {
+    result.has(level.area(day.morning)) and result.has(level.area(day.night))
+  }
+
   claim every share in @shares { result.has(level.area(share.place)) }
   claim every allowance in @allowances { result.has(level.area(allowance.place)) }
 
@@ -98,6 +161,7 @@ fn Ledger.areas(self, level: Level) -> List<Area> {
 
 fn distinct_areas(places: [Place], level: Level) -> List<Area> {
   claim result.all_distinct(area => area)
+  claim every area in result { is_at_level(area, level) }
   claim every place in places { result.has(level.area(place)) }
 
   areas = Set.of(places.map(place => level.area(place))).keys()
@@ -105,6 +169,8 @@ fn distinct_areas(places: [Place], level: Level) -> List<Area> {
 }
 
 fn Ledger.line(self, level: Level, area: Area, rules: Rules) -> Line {
+  proved require is_at_level(area, level)
+  claim result.area == area and is_line_of(result, self, rules)
   claim result.figures.salary.units + result.figures.fees.units
     == @shares.filter(share => level.area(share.place) == area).sum(share => share.amount.units)
   claim result.figures.allowances.units
