@@ -1,10 +1,10 @@
 // Classifies each of a performer's days, and says where it began and ended.
 import time { Date }
-import ./cast { Performer, Reason }
-import ./itinerary { Activity, Itinerary }
+import ./cast { Absence, Performer, Reason }
+import ./itinerary { Activity, Entry, Itinerary }
 import ./places { Place }
 import ./rules { Counting }
-import ./spans { Span }
+import ./spans { Span, all_time }
 
 // Duty days share the salary, and company time earns an allowance away from home.
 pub table Kind | is_duty: Bool | is_company_time: Bool {
@@ -48,6 +48,37 @@ pub spec fn are_consecutive(days: [Day]) -> Bool {
   every i, day in days { day.date.day_number() == days[0].date.day_number() + i }
 }
 
+spec fn entry_for(date: Date, performer: Performer, itinerary: Itinerary) -> Entry? {
+  is_engaged = performer.engagement.first <= date <= performer.engagement.last
+  if is_engaged { itinerary.listed_on(date) } else { none }
+}
+
+spec fn absence_for(date: Date, performer: Performer) -> Absence? {
+  performer.absences.first_where(absence => absence.span.first <= date <= absence.span.last)
+}
+
+spec fn night_on(date: Date, performer: Performer, itinerary: Itinerary) -> Place {
+  absence_for(date, performer)?.place
+    else entry_for(date, performer, itinerary)?.place
+    else performer.home
+}
+
+spec fn is_right_kind(kind: Kind, date: Date, performer: Performer, itinerary: Itinerary) -> Bool {
+  entry = entry_for(date, performer, itinerary)
+  absence = absence_for(date, performer)
+  is_expected = entry is some(listed) and listed.activity != :layoff
+  match kind {
+    :show => absence is none and entry?.activity == :show
+    :rehearsal => absence is none and entry?.activity == :rehearsal
+    :travel => absence is none and entry?.activity == :travel
+    :rest => absence is none and entry?.activity == :rest
+    :sick => is_expected and absence?.reason == :sick
+    :leave => is_expected and absence?.reason == :leave
+    :layoff => entry?.activity == :layoff
+    :off_tour => entry is none
+  }
+}
+
 // Returns the performer's whole record, which begins at home and ends with their return.
 pub fn classify(performer: Performer, itinerary: Itinerary) -> List<Day> {
   // No date is repeated or skipped, and none of the engagement is left out.
@@ -55,13 +86,30 @@ pub fn classify(performer: Performer, itinerary: Itinerary) -> List<Day> {
   claim result.size > 0 and result[0].date <= performer.engagement.first
   claim result[result.size - 1].date >= performer.engagement.last
 
+  // No day abroad is hidden from a limit: neither a private trip nor the morning of the last
+  // journey.
+  claim every absence in performer.absences {
+    result[0].date <= absence.span.first and absence.span.last <= result[result.size - 1].date
+  }
+
+  claim result[result.size - 1].night == performer.home
+    or result[result.size - 1].date == all_time.last
+
   // Each day begins where the one before it ended.
+  claim result[0].morning == performer.home
   claim every i in 1..result.size { result[i].morning == result[i - 1].night }
+
+  // Each day's kind and its end are what the itinerary and the absences say.
+  claim every day in result {
+    is_right_kind(day.kind, day.date, performer, itinerary)
+      and day.night == night_on(day.date, performer, itinerary)
+  }
 
   dates = recorded_span(performer, itinerary).dates()
   var days = List<Day>()
   for at, date in dates {
     invariant days.size == at and every i, day in days { day.date == dates[i] }
+    invariant at == 0 or days[0].morning == performer.home
 
     morning = days.last()?.night else performer.home
     (kind, night) = whereabouts(performer, itinerary, date)
@@ -74,6 +122,12 @@ pub fn classify(performer: Performer, itinerary: Itinerary) -> List<Day> {
 // Trips before or after the engagement are included, because they count toward day limits.
 fn recorded_span(performer: Performer, itinerary: Itinerary) -> Span {
   claim result.first <= performer.engagement.first and result.last >= performer.engagement.last
+  claim every absence in performer.absences {
+    result.first <= absence.span.first and absence.span.last <= result.last
+  }
+
+  claim night_on(result.last, performer, itinerary) == performer.home
+    or result.last == all_time.last
 
   var first = performer.engagement.first, last = performer.engagement.last
   for absence in performer.absences {
@@ -89,6 +143,9 @@ fn recorded_span(performer: Performer, itinerary: Itinerary) -> Span {
 
 // Returns the kind of day that the performer had, and where it ended.
 pub fn whereabouts(performer: Performer, itinerary: Itinerary, date: Date) -> (Kind, Place) {
+  claim is_right_kind(result.0, date, performer, itinerary)
+  claim result.1 == night_on(date, performer, itinerary)
+
   entry = if performer.engagement.has(date) { itinerary.entry_on(date) } else { none }
   absence = performer.absence_on(date)
   night = absence?.place else entry?.place else performer.home

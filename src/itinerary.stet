@@ -11,8 +11,16 @@ pub type Activity = show | rehearsal | travel | rest | layoff
 // `place` is where each of the entry's days ends, and none stands for each performer's own home.
 pub data Entry { source: Source, span: Span, activity: Activity, place: Place? }
 
-// The entries are in order, and cover each date of `span` once.
 pub type Itinerary { entries: List<Entry>, pub readonly span: Span }
+  // The entries are in order, and cover each date of `span` once.
+  claim @entries.size > 0
+    and @span.first == @entries[0].span.first
+    and @span.last == @entries[@entries.size - 1].span.last
+  claim every i in 1..@entries.size { follows(@entries[i - 1], @entries[i]) }
+
+spec fn follows(earlier: Entry, later: Entry) -> Bool {
+  later.span.first.day_number() == earlier.span.last.day_number() + 1
+}
 
 data ItineraryRow is csv.Csv {
   from: Date,
@@ -56,6 +64,8 @@ fn read_entry(row: Row<ItineraryRow>, edit rules: Rules) -> Entry {
 
 // A gap is refused because guessing where the company was could hide a breach of a day limit.
 fn check_follows(earlier: Entry, later: Entry) {
+  claim succeeds == follows(earlier, later)
+
   step = time.days_between(earlier.span.last, later.span.first)
   if step < 1 {
     fail later.source.mistake("{later.span.first} is also on line {earlier.source.line}")
@@ -66,7 +76,38 @@ fn check_follows(earlier: Entry, later: Entry) {
   }
 }
 
+pub spec fn Itinerary.listed_on(self, date: Date) -> Entry? {
+  @entries.first_where(entry => entry.span.first <= date <= entry.span.last)
+}
+
 pub fn Itinerary.entry_on(self, date: Date) -> read Entry? {
+  claim result == @listed_on(date)
+  claim (result is not none) == (@span.first <= date <= @span.last)
+
+  proof entries_are_apart(@entries)
   if not @span.has(date) { return none }
-  @entries[@entries.partition_point(entry => entry.span.last < date)]
+
+  at = @entries.partition_point(entry => entry.span.last < date)
+  prove at < @entries.size
+  prove date <= @entries[at].span.last
+  prove if at > 0 { @entries[at].span.first <= date } by {
+    leaves_no_gap(@entries[at - 1], @entries[at], date)
+  }
+
+  prove every earlier in 0..at { @entries[earlier].span.last < date }
+  @entries[at]
+}
+
+proof fn entries_are_apart(entries: [Entry]) {
+  require every i in 1..entries.size { follows(entries[i - 1], entries[i]) }
+  claim every later in 0..entries.size {
+    every earlier in 0..later { entries[earlier].span.last < entries[later].span.first }
+  }
+
+  if entries.size > 0 { entries_are_apart(entries[..entries.size - 1]) }
+}
+
+proof fn leaves_no_gap(earlier: Entry, later: Entry, date: Date) {
+  require follows(earlier, later), earlier.span.last < date
+  claim later.span.first <= date
 }

@@ -54,6 +54,10 @@ pub fn prepare(tour: Tour, position: Size, period: Span) -> Statement {
   spec home = tour.cast.performers[position].home
   spec all_days = days.classify(tour.cast.performers[position], tour.itinerary)
 
+  // The statement has each of the record's days that is in the period.
+  claim result.performer == tour.cast.performers[position] and result.period == period
+  claim result.ledger.days == all_days.filter(day => period.first <= day.date <= period.last)
+
   // Each payment received in the period is divided in full among the places where it was earned.
   claim result.payments == received(tour.payments[position], period)
   claim every payment in result.payments {
