@@ -58,6 +58,19 @@ pub fn prepare(tour: Tour, position: Size, period: Span) -> Statement {
   claim result.performer == tour.cast.performers[position] and result.period == period
   claim result.ledger.days == all_days.filter(day => period.first <= day.date <= period.last)
 
+  // It has just the allowances that those days earned, and none for the performer's own city.
+  claim every at, day in all_days {
+    if period.first <= day.date <= period.last and allowances.is_owed(all_days, at, home) {
+      any paid in result.ledger.allowances { paid.date == day.date }
+    }
+  }
+
+  claim every paid in result.ledger.allowances {
+    period.first <= paid.date <= period.last
+      and allowances.is_earned(paid, all_days, home, tour.rules)
+      and paid.place != home
+  }
+
   // Each payment received in the period is divided in full among the places where it was earned.
   claim result.payments == received(tour.payments[position], period)
   claim every payment in result.payments {
