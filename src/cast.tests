@@ -36,6 +36,17 @@ test "mistakes in the cast are refused" {
     == "cast.csv, line 2: no day of the itinerary is between joined and left"
 }
 
+test "an absence is refused exactly if it shares a date with any earlier one" {
+  (first, extra_days) = (each(10..18), each(0..7))
+  earlier = "Zoë,2026-03-13,2026-03-15,sick,,\nZoë,2026-03-01,,sick,,\n"
+  answer = problem(zoe, "{earlier}Zoë,2026-03-{first},2026-03-{first + extra_days},leave,London,UK")
+  if [13, 14, 15].any(day => first <= day <= first + extra_days) {
+    expect answer == "absences.csv, line 4: this absence overlaps the one on line 2"
+  } else {
+    expect answer == "accepted"
+  }
+}
+
 test "mistakes in the absences are refused" {
   expect problem(zoe, "Zoe,2026-03-02,,sick,,") == `absences.csv, line 2: "Zoe" isn't in cast.csv`
   expect problem(zoe, "Zoë,2026-03-02,2026-03-04,sick,,\nZoë,2026-03-04,,leave,,")

@@ -35,3 +35,8 @@ test "a show needs a place, and a layoff can't have one" {
   expect problem("2026-03-01,,show,,").ends_with("a show day needs a city and a jurisdiction")
   expect problem("2026-03-01,,layoff,Boston,MA").ends_with("so leave its place blank")
 }
+
+test "a rehearsal or a rest day with no place isn't taken to be at home" {
+  activity = each("rehearsal", "rest")
+  expect problem("2026-03-01,,{activity},,").ends_with("day needs a city and a jurisdiction")
+}

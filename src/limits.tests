@@ -81,9 +81,24 @@ test "a day of absence counts as presence, but not as duty" {
   expect statement.notices.map(notice => notice.peak_days) == [used]
 }
 
+test "a window of a year reaches across the new year and a leap day" {
+  (window, expected) = each(
+    (366, "over on 2028-03-01, 3 in 2027-03-02 to 2028-03-01"),
+    (365, "near, 2 in 2027-03-02 to 2028-02-29"),
+  )
+  files = Files {
+    itinerary: "2028-02-29,2028-03-01,show,London,UK",
+    absences: "Ann,2027-03-02,,leave,London,UK",
+    limits: "Visa,UK,midnight,2,{window},2,everyone",
+  }
+
+  expect found(files, calendar_year(each(2027, 2028))) == [expected]
+}
+
 test "a limit that could never give a warning in time is refused" {
   (limits, ending) = each(
     ("Visa,UK,midnight,180,90,80,everyone", "max_days has to be less than window_days"),
+    ("Visa,UK,midnight,90,90,80,everyone", "max_days has to be less than window_days"),
     ("Visa,UK,midnight,90,180,91,everyone", "warn_at can't be more than max_days"),
     ("Visa,UK;GB,midnight,90,180,80,everyone", `no standard row for the jurisdiction "GB"`),
     ("Visa,,midnight,90,180,80,everyone", `no standard row for the jurisdiction ""`),

@@ -1,4 +1,6 @@
 import ./fixtures { Files, boston, date, london, refusal }
+import ./model { Model }
+import ./worlds { Offset, World, on }
 
 fn work(payslips: Str) -> Work { Files { payslips }.tour().payments[0][0].work }
 
@@ -22,6 +24,20 @@ test "a fee's place is never guessed" {
   expect problem("Ann,2027-01-02,fee,2025-12-28,,90,,").ends_with("classed as off_tour")
   expect problem("Ann,2027-01-02,fee,2026-12-28,,90,,", "Ann,2026-12-28,,sick,,")
     .ends_with("classed as sick")
+}
+
+test "a fee is placed by its own performer's day, or else refused" (world: World, at: Offset) {
+  for position, member in world.cast {
+    files = Files { ..world.files(), payslips: "P{position},2027-02-01,fee,{on(at)},,90,," }
+    expected = Model(world, member)
+    if expected.kind(at) is "show" | "rehearsal" | "rest" {
+      town = expected.bed(at)
+      expect files.tour().payments[position].map(payment => payment.work)
+        == [:fee(on(at), Place { jurisdiction: town.region.name, city: town.city })]
+    } else {
+      expect refusal(() => { _ = files.tour() }).ends_with("classed as {expected.kind(at)}")
+    }
+  }
 }
 
 test "a line that isn't clear is refused" {

@@ -27,6 +27,13 @@ test "a place is the same however its names are capitalized" {
   expect rules.place("NEW YORK", "Ny", source) == new_york
 }
 
+test "an accented capital doesn't split a city in two, or lose its rates" {
+  var rules = read(rules_csv + "FR,,,midnight,1,1\nFR,évry,,,2,2")
+  place = rules.place("Évry", "FR", source)
+  expect rules.place(each("ÉVRY", "évry", "E\u{301}vry"), "FR", source) == place
+  expect rules.rates(place, date("2026-03-01")).daily == 2
+}
+
 test "a place has to be whole, and in a known jurisdiction" {
   var rules = read(rules_csv)
   expect refusal(() => { _ = rules.place("Paris", "FR", source) })
