@@ -81,6 +81,21 @@ test "each table is clean CSV, and notices go to standard error" with scenarios 
   })
 }
 
+test "an export of the whole cast warns of each performer's own limits and pay" with scenarios {
+  files = Files {
+    cast: "Ann,London,UK,,\nBo,Boston,MA,,",
+    payslips: "Ann,2027-01-07,salary,2026-12-26,2027-01-05,9000,,",
+    limits: "Visa,UK,midnight,4,6,3,visitors",
+  }
+
+  with_tour(files, () => {
+    expect run_command("tour --csv cities").stderr.lines() == [
+      "Bo: OVER THE LIMIT from 2027-01-03: Visa (4 days in any 6). Peak: 5 days in 2026-12-29 to 2027-01-03, 1 too many.",
+      "Bo: Check: no salary covers 9 duty days (2026-12-26 to 2027-01-04).",
+    ]
+  })
+}
+
 test "with no options, everyone gets a statement of their own pay" with scenarios {
   files = Files {
     cast: "Ann,New York,NY,,\nBo,Boston,MA,,",

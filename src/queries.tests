@@ -33,3 +33,30 @@ test "a fee in a place where the performer wasn't is pointed out" {
   expect asked("{whole_tour}Ann,2027-01-07,fee,2026-12-31,,90,Boston,MA")
     == ["Check: payslips.csv, line 3 has a fee in Boston (MA), but that day isn't counted there."]
 }
+
+test "a fee doesn't stand in for a missing salary, nor a rest day for a duty day" {
+  expect asked(
+    "Ann,2027-01-07,fee,2026-12-28,,90,,\nAnn,2027-01-07,salary,2026-12-29,2026-12-29,50,,"
+  )
+    == [
+      "Check: payslips.csv, line 3 covers no duty day, so its salary is placed at home.",
+      "Check: no salary covers 9 duty days (2026-12-26 to 2027-01-04).",
+    ]
+}
+
+test "a repeat has the same date, work and amount as any earlier line" {
+  similar = each(
+    whole_tour.replace("2027-01-07", "2027-01-08"),
+    whole_tour.replace("2026-12-26", "2026-12-27"),
+    whole_tour.replace("9000", "9000.01"),
+  )
+  expect asked("{whole_tour}{similar}{whole_tour}")
+    == ["Check: payslips.csv, line 4 repeats line 2. Both are counted."]
+}
+
+test "a slip is checked in the year it was paid, against the days of any year" {
+  payslips = whole_tour + "Ann,2027-01-07,fee,2026-12-28,,90,,\n".repeat(2)
+  expect asked(payslips, calendar_year(2026)) == []
+  expect asked(payslips, calendar_year(2027))
+    == ["Check: payslips.csv, line 4 repeats line 3. Both are counted."]
+}

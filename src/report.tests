@@ -29,6 +29,12 @@ test "a statement shows days, totals by place and notices" {
     """
 }
 
+test "the heading counts every kind of day" {
+  absences = "Ann,2026-12-25,,leave,,\nAnn,2027-01-01,,sick,,\nAnn,2027-01-02,,leave,,"
+  expect describe_days(Files { absences }.statement())
+    == "3 show, 1 rehearsal, 3 travel, 1 rest, 1 sick, 1 leave, 1 layoff, 1 off tour"
+}
+
 test "a year with nothing in it still has a statement" {
   text = page(Files {}.statement(calendar_year(2020)))
   expect text.contains("Period: 2020-01-01 to 2020-12-31\nDays: none\nPay received: 0.00\n")
