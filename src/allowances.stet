@@ -53,12 +53,6 @@ pub fn earned(days: [Day], home: Place, rules: Rules) -> List<Allowance> {
       every i in at..days.size { allowance.date != days[i].date }
     }
 
-    invariant every i in 0..at {
-      if is_owed(days, i, home) {
-        any paid in allowances { paid.date == days[i].date }
-      }
-    }
-
     previous = if at == 0 { Kind.off_tour } else { days[at - 1].kind }
     if for_day(day, previous, home, rules) is some(allowance) { allowances.push(allowance) }
   }

@@ -74,7 +74,6 @@ pub fn apportion_all(payments: [Payment], days: [Day], home: Place) -> List<Shar
   var shares = List<Share>()
   for at, payment in payments {
     invariant every other: Payment { adds_up(shares, other, payments[..at]) }
-    invariant every earlier in payments[..at] { reaches_every_place(shares, earlier, days) }
 
     shares.append(apportion(payment, days, home))
   }

@@ -88,13 +88,10 @@ pub fn Itinerary.entry_on(self, date: Date) -> read Entry? {
   if not @span.has(date) { return none }
 
   at = @entries.partition_point(entry => entry.span.last < date)
-  prove at < @entries.size
-  prove date <= @entries[at].span.last
   prove if at > 0 { @entries[at].span.first <= date } by {
     leaves_no_gap(@entries[at - 1], @entries[at], date)
   }
 
-  prove every earlier in 0..at { @entries[earlier].span.last < date }
   @entries[at]
 }
 

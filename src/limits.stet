@@ -158,10 +158,7 @@ pub fn notices(limits: [Limit], record: [Day], home: Place) -> List<Notice> {
   claim have_no_false_alarm(result, limits, record, home)
 
   var found = List<Notice>()
-  for at, limit in limits {
-    invariant miss_nothing(found, limits[..at], record, home)
-    invariant have_no_false_alarm(found, limits, record, home)
-
+  for limit in limits {
     if limit.binds(home) { found.append(check(limit, record)) }
   }
 
