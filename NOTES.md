@@ -10,6 +10,7 @@ SPEC.md is silent on these. Each has the answer that the program gives today.
 - **Which year has a slip that's earned in December and paid in January?** The year in which it was paid, since earnings add up to pay *received*. Its places are still December's.
 - **Is there more than one currency?** No. All pay and rates have to be given in the same one.
 - **Are there limits by calendar year, or by months?** No, a window is a number of days. One of 366 days never misses a breach of either yearly kind, but may report one that isn't.
+- **Do days at home before and after the tour count toward a limit?** No, only the days of the record do, from the engagement or first absence to the last journey home. So a limit for `everyone` that covers a performer's own home may be undercounted. An absence at home on an earlier or later date extends the record to it.
 - **Where do homes and joining dates come from?** From a cast list, which SPEC.md doesn't mention. The supplied table is two files, as one limit can cover several jurisdictions.
 
 ## Rules that must always hold
@@ -29,4 +30,5 @@ SPEC.md is silent on these. Each has the answer that the program gives today.
 - A limit gives one notice for each unbroken run of dates at or above its warning level. The window that it names is the first of the fullest, and never starts before the record does.
 - A salary whose period runs past the itinerary or the engagement is shared in full among the duty days that are known.
 - A fee doesn't change its day: a rest day stays one, and a fee's named place gains no day of presence.
+- With `--csv`, a warning that can't be written to standard error counts as lost output.
 - CSV output begins with a byte-order mark, and a name that a spreadsheet would run as a formula gets a leading apostrophe.

@@ -59,14 +59,18 @@ The folder holds six CSV files in UTF-8. Start from those in example/. Each need
 **limits.csv** has `name, jurisdictions, counting, max_days, window_days, warn_at, applies_to`. A limit allows `max_days` in any `window_days`, across jurisdictions separated by `;`. Notice is given from `warn_at` days. `counting` is as above, or `duty` for duty days. It applies to `everyone`, or just to `visitors`, whose home is elsewhere.
 
 ## What's proved, and what's tested
-Proved, for any tour once it has been read:
-- A performer's earnings by city, and by jurisdiction, add up to the cent to the pay received in the period.
-- Each city's share of a salary is less than a cent from its exact fraction of that slip's duty days. Nowhere but home gets salary without a duty day.
-- A fee stays whole in its one place. Finding that place is only tested.
-- The record has each date of the engagement exactly once, and each day begins where the last ended.
-- No date earns two allowances, and the totals by place add up to the allowances earned.
-- When a limit is checked, the window ending on every date of the record is counted, whatever the year. Each that reaches the warning level is in a notice that doesn't understate it, and that's marked as a breach exactly if its peak is over the limit. Which limits apply, which days count toward them, and the date of the first breach are only tested.
+The proofs begin once the files have been read, and end at a performer's statement, before it's laid out. They hold for any tour, performer and period, with that performer's own home, absences and pay.
 
-Also only tested: reading the files, each day's kind and place, days of presence, the choice of rates, and the layout of the output. The tests include a comparison with a separate, slow model on generated tours, and a ten-year tour by 60 performers. Sums are checked for overflow at run time.
+- **Earnings** by city, and by jurisdiction, add up to the cent to the pay received in the period. Each pay line's own shares add up to it too.
+- **A salary** has a share in each city where one of its duty days ended, and each share is less than a cent from its exact fraction. With no duty day it's whole at home, and nowhere else gets salary without one. Which city gets an odd cent is only tested.
+- **A fee** stays whole in its one place. Finding that place is only tested.
+- **The record of days** has each date of the engagement and of the absences exactly once, with the kind and the place that the itinerary and the absences give. It begins and ends at home, unless it reaches 9999-12-31, and each day begins where the last ended. A statement has just the record's days in its period. That the record runs no further than it has to is only tested.
+- **An allowance** is paid for each day that earns one, in the right place and at the daily or travel rate as above. No other day gets one, no date gets two, and the home city pays none. Choosing the row of rules.csv that gives those rates is only tested.
+- **Each place** with a day, pay or an allowance has one line, whose figures count all that belongs there and nothing else. Presence follows that jurisdiction's rule, and no day counts twice in one line.
+- **Every limit** that applies to the performer is checked, by its own way of counting, in the window that ends on every date of the record. Each window that reaches the warning level is in a notice that doesn't understate it, and one that's over the limit is marked as a breach from that date or earlier. No notice is for a limit that doesn't apply, and its peak and any date of breach are those of real windows. That there's one notice for each unbroken run of dates is only tested.
+
+Also only tested: reading the files, the options, the `Check:` lines and all of the output. Generated tours, with several performers and limits, are compared with a separate, slow model (src/model.tests): every row of every CSV table, and the totals and notices that the command prints. A script runs a ten-year tour by 60 performers.
+
+Checked at run time, and not proved: that sums don't overflow, and that each place's jurisdiction is in the table. Either would stop the program.
 
 NOTES.md has the open questions.
