@@ -47,6 +47,18 @@ test "an earlier and larger breach doesn't hide a later one" {
   ]
 }
 
+test "a second breach is told even if the count stayed near the limit after the first" {
+  itinerary = """
+    2027-01-01,2027-04-03,show,London,UK
+    2027-04-04,2027-07-11,show,Boston,MA
+    2027-07-12,2027-10-11,show,London,UK
+    """
+  expect found(Files { itinerary, limits: "Visa,UK,any_part,90,180,75,visitors" }) == [
+    "over on 2027-04-01, 94 in 2027-01-01 to 2027-04-04",
+    "over on 2027-10-10, 93 in 2027-04-16 to 2027-10-12",
+  ]
+}
+
 test "a limit on visitors spares those who live there" {
   cast = "Bo,London,UK,,"
   expect found(Files { cast, limits: "Visa,UK,midnight,4,6,3,visitors" }) == []
