@@ -97,19 +97,28 @@ spec fn days_used(limit: Limit, record: [Day], last: Int) -> Int {
   record[max(last + 1 - limit.window_days, 0)..last + 1].count(day => uses_a_day(limit, day))
 }
 
-// Whether a notice tells of a window that ends on `date`, without understating it. If the window
-// breaks the limit, the notice says so, and from no later a date.
-spec fn tells_of(notice: Notice, limit: Limit, date: Date, used: Int) -> Bool {
+// Whether the performer is over the limit on `record[last]`, and wasn't on the day before.
+spec fn goes_over(limit: Limit, record: [Day], last: Int) -> Bool {
+  days_used(limit, record, last) > limit.max_days
+    and (last == 0 or days_used(limit, record, last - 1) <= limit.max_days)
+}
+
+// Whether a notice tells of the window that ends with `record[last]`, without understating it. If
+// the window breaks the limit, the notice says so, from the very date on which that breach began.
+spec fn tells_of(notice: Notice, limit: Limit, record: [Day], last: Int) -> Bool {
+  date = record[last].date
+  used = days_used(limit, record, last)
   notice.limit == limit
     and notice.during.first <= date <= notice.during.last
     and notice.peak_days >= used
     and (used <= limit.max_days or notice.first_over is some(over) and over <= date)
+    and (not goes_over(limit, record, last) or notice.first_over == date)
 }
 
 spec fn tells_of_every_window(found: [Notice], limit: Limit, record: [Day]) -> Bool {
-  every last, day in record {
-    used = days_used(limit, record, last)
-    used < limit.warn_at or any notice in found { tells_of(notice, limit, day.date, used) }
+  every last in 0..record.size {
+    days_used(limit, record, last) < limit.warn_at
+      or any notice in found { tells_of(notice, limit, record, last) }
   }
 }
 
@@ -180,9 +189,7 @@ fn notice_of(stretch: Stretch, limit: Limit, record: [Day], totals: [Int]) -> No
   proved require every last, used in totals { used == days_used(limit, record, last) }
   proved require windows.peaks_at_fullest(stretch, totals), totals[stretch.fullest] >= limit.warn_at
   claim result.limit == limit and is_true_of(result, record)
-  claim every at in stretch.first..=stretch.last {
-    tells_of(result, limit, record[at].date, totals[at])
-  }
+  claim every at in stretch.first..=stretch.last { tells_of(result, limit, record, at) }
 
   Stretch { first, fullest, last } = stretch
   window_start = max(fullest + 1 - limit.window_days, 0)
