@@ -27,7 +27,7 @@ SPEC.md is silent on these. Each has the answer that the program gives today.
 - Names are matched whatever their case, and shown as they were first spelled. Accents count.
 - Travelling home straight from leave earns no allowance. Travelling from leave to rejoin the company does.
 - A salary's odd cents go to the cities with the largest remainders, and in a tie to the one that was worked first.
-- A limit gives one notice for each unbroken run of dates at or above its warning level. The window that it names is the first of the fullest, and never starts before the record does.
+- A limit gives one notice for each unbroken run of dates at or above its warning level. If the performer comes back within the limit and breaks it again in that run, a new notice begins on that date. The window that it names is the first of the fullest, and never starts before the record does.
 - A salary whose period runs past the itinerary or the engagement is shared in full among the duty days that are known.
 - A fee doesn't change its day: a rest day stays one, and a fee's named place gains no day of presence.
 - With `--csv`, a warning that can't be written to standard error counts as lost output.

@@ -26,7 +26,8 @@ pub data Limit {
   applies_to: Audience,
 } where warn_at <= max_days
 
-// An unbroken run of dates on which a performer is near a limit or over it.
+// An unbroken run of dates on which a performer is near a limit or over it, with at most one
+// breach.
 pub data Notice { limit: Limit, during: Span, peak_days: Int, peak_window: Span, first_over: Date? }
 
 data LimitRow is csv.Csv {
@@ -181,13 +182,15 @@ fn check(limit: Limit, record: [Day]) -> List<Notice> {
 
   totals = windows.counts(record.map(day => limit.counts(day)), limit.window_days)
   prove every last, used in totals { used == days_used(limit, record, last) }
-  windows.stretches(totals, limit.warn_at).map(stretch => notice_of(stretch, limit, record, totals))
+  windows.stretches(totals, limit.warn_at, limit.max_days)
+    .map(stretch => notice_of(stretch, limit, record, totals))
 }
 
 fn notice_of(stretch: Stretch, limit: Limit, record: [Day], totals: [Int]) -> Notice {
   proved require days.are_consecutive(record), totals.size == record.size
   proved require every last, used in totals { used == days_used(limit, record, last) }
   proved require windows.peaks_at_fullest(stretch, totals), totals[stretch.fullest] >= limit.warn_at
+  proved require windows.passes_at_most_once(stretch, totals, limit.max_days)
   claim result.limit == limit and is_true_of(result, record)
   claim every at in stretch.first..=stretch.last { tells_of(result, limit, record, at) }
 

@@ -117,13 +117,21 @@ pub fn Model.counted(self, cap: Cap) -> List<Int> {
 
 pub data Warning { from: Int, to: Int, first_over: Int?, peak: Int, peak_from: Int, peak_to: Int }
 
+// Cuts a run of windows, each an end and a count, where its second and later breaches begin.
+fn by_breach(run: [(Int, Int)], cap: Cap) -> List<List<(Int, Int)>> {
+  over = run.filter(((_, used)) => used > cap.max_days()).map(((end, _)) => end)
+  starts = over.filter(end => not over.has(end - 1))
+  run.group_by(((end, _)) => max(starts.count(start => start <= end), 1)).values()
+}
+
 pub fn Model.warnings(self, cap: Cap) -> List<Warning> {
   if not @is_bound(cap) { return [] }
 
   (record, counted) = (@record(), @counted(cap))
   windows = record.map(end => (end, counted.count(at => end - cap.window() < at <= end)))
   var warnings = List<Warning>()
-  for run in windows.split_where(((_, used)) => used < cap.warn_at) {
+  runs = windows.split_where(((_, used)) => used < cap.warn_at)
+  for run in runs.flat_map(whole => by_breach(whole, cap)) {
     peak = run.map(((_, used)) => used).max() else continue
     peak_to = run.filter(((_, used)) => used == peak)[0].0
     warnings.push(Warning {

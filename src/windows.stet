@@ -25,9 +25,12 @@ pub fn counts(counted: [Bool], length: Int) -> List<Int> {
   totals
 }
 
-pub fn stretches(totals: [Int], threshold: Int) -> List<Stretch> {
+// A stretch passes `ceiling` at most once. Where it would pass it again, a new one begins.
+pub fn stretches(totals: [Int], threshold: Int, ceiling: Int) -> List<Stretch> {
   claim every stretch in result {
-    peaks_at_fullest(stretch, totals) and totals[stretch.fullest] >= threshold
+    peaks_at_fullest(stretch, totals)
+      and totals[stretch.fullest] >= threshold
+      and passes_at_most_once(stretch, totals, ceiling)
   }
 
   claim every at, days in totals {
@@ -44,7 +47,7 @@ pub fn stretches(totals: [Int], threshold: Int) -> List<Stretch> {
     if totals[next] < threshold {
       next += 1
     } else {
-      stretch = stretch_from(next, totals, threshold)
+      stretch = stretch_from(next, totals, threshold, ceiling)
       found.push(stretch)
       next = stretch.last + 1
     }
@@ -65,12 +68,22 @@ pub spec fn peaks_at_fullest(stretch: Stretch, totals: [Int]) -> Bool {
     and every at in stretch.first..=stretch.last { totals[at] <= totals[stretch.fullest] }
 }
 
-fn stretch_from(first: Size, totals: [Int], threshold: Int) -> Stretch {
+pub spec fn passes_at_most_once(stretch: Stretch, totals: [Int], ceiling: Int) -> Bool {
+  stretch.last < totals.size and every at in stretch.first..stretch.last {
+    if totals[at] <= ceiling < totals[at + 1] {
+      every earlier in stretch.first..at { totals[earlier] <= ceiling }
+    }
+  }
+}
+
+fn stretch_from(first: Size, totals: [Int], threshold: Int, ceiling: Int) -> Stretch {
   require first < totals.size
   claim result.first == first and peaks_at_fullest(result, totals)
+  claim passes_at_most_once(result, totals, ceiling)
 
   var fullest = first, last = first
   while last + 1 < totals.size and totals[last + 1] >= threshold {
+    if totals[fullest] > ceiling and totals[last] <= ceiling < totals[last + 1] { break }
     last += 1
     if totals[last] > totals[fullest] { fullest = last }
   }
@@ -85,6 +98,11 @@ test "a day leaves the window after exactly its length" {
 }
 
 test "separate stretches are kept apart, and the first of two equal windows is the fullest" {
-  expect stretches([1, 2, 3, 3, 2, 1, 2], 2)
+  expect stretches([1, 2, 3, 3, 2, 1, 2], 2, 3)
     == [Stretch { first: 1, fullest: 2, last: 4 }, Stretch { first: 6, fullest: 6, last: 6 }]
+}
+
+test "a stretch ends just before it would pass the ceiling again, but not if it only reaches it" {
+  expect stretches([2, 3, 4, 3, 2, 3, 3, 4, 5, 4, 5], 2, 3)
+    == [Stretch { first: 0, fullest: 2, last: 6 }, Stretch { first: 7, fullest: 8, last: 10 }]
 }
