@@ -29,6 +29,16 @@ test "a statement shows days, totals by place and notices" {
     """
 }
 
+test "a notice of last spring's peak says that the limit is still near in the autumn" {
+  itinerary = """
+    {each("2027-01-01", "2027-01-05")},2027-04-03,show,London,UK
+    2027-04-04,2027-07-11,show,Boston,MA
+    2027-07-12,2027-10-08,show,London,UK
+    """
+  statement = Files { itinerary, limits: "Visa,UK,any_part,90,180,75,visitors" }.statement()
+  expect statement.notices.any(notice => describe_notice(notice).contains("2027-10-09"))
+}
+
 test "the heading counts every kind of day" {
   absences = "Ann,2026-12-25,,leave,,\nAnn,2027-01-01,,sick,,\nAnn,2027-01-02,,leave,,"
   expect describe_days(Files { absences }.statement())
