@@ -115,6 +115,12 @@ pub fn Model.counted(self, cap: Cap) -> List<Int> {
   @record().filter(at => @counts(at, cap.counting.name, towns))
 }
 
+// Pairs each day of the record with the count of the window that ends on it.
+pub fn Model.windows(self, cap: Cap) -> List<(Int, Int)> {
+  counted = @counted(cap)
+  @record().map(end => (end, counted.count(at => end - cap.window() < at <= end)))
+}
+
 pub data Warning { from: Int, to: Int, first_over: Int?, peak: Int, peak_from: Int, peak_to: Int }
 
 // Cuts a run of windows, each an end and a count, where its second and later breaches begin.
@@ -127,10 +133,9 @@ fn by_breach(run: [(Int, Int)], cap: Cap) -> List<List<(Int, Int)>> {
 pub fn Model.warnings(self, cap: Cap) -> List<Warning> {
   if not @is_bound(cap) { return [] }
 
-  (record, counted) = (@record(), @counted(cap))
-  windows = record.map(end => (end, counted.count(at => end - cap.window() < at <= end)))
+  record = @record()
   var warnings = List<Warning>()
-  runs = windows.split_where(((_, used)) => used < cap.warn_at)
+  runs = @windows(cap).split_where(((_, used)) => used < cap.warn_at)
   for run in runs.flat_map(whole => by_breach(whole, cap)) {
     peak = run.map(((_, used)) => used).max() else continue
     peak_to = run.filter(((_, used)) => used == peak)[0].0

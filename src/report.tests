@@ -1,5 +1,8 @@
+import time { Date }
 import ./fixtures { Files }
+import ./model { Model }
 import ./spans { calendar_year }
+import ./worlds { World, on }
 
 test "a statement shows days, totals by place and notices" {
   files = Files {
@@ -37,6 +40,25 @@ test "a notice of last spring's peak says that the limit is still near in the au
     """
   statement = Files { itinerary, limits: "Visa,UK,any_part,90,180,75,visitors" }.statement()
   expect statement.notices.any(notice => describe_notice(notice).contains("2027-10-09"))
+}
+
+fn dates_in(sentence: Str) -> List<Date> {
+  sentence.words().filter_map(word => Date.parse(word.first_bytes(10)))
+}
+
+test "any date near a limit is within the dates of a printed notice" (world: World) {
+  for position, member in world.cast {
+    expected = Model(world, member)
+    printed = remarks(world.files().statement(position: position))
+    for number, cap in world.caps {
+      if not expected.is_bound(cap) { continue }
+      told = printed.filter(line => line.contains(": L{number} (")).map(line => dates_in(line))
+      for (end, used) in expected.windows(cap) {
+        if used < cap.warn_at { continue }
+        expect told.any(dates => dates.any(at => at <= on(end)) and dates.any(at => at >= on(end)))
+      }
+    }
+  }
 }
 
 test "the heading counts every kind of day" {
