@@ -23,11 +23,12 @@ The last of those prints:
       New York        1     1    242.86    0.00    242.86            0        0.00
     Total            17    17  6,800.00  212.50  7,012.50           17    1,192.00
 
-    OVER THE LIMIT from 2027-01-07: Canada stay (21 days in any 90). Peak: 23 days in 2026-11-13 to 2027-01-08, 2 too many.
+    OVER THE LIMIT from 2027-01-07: Canada stay (21 days in any 90). Peak: 23 days in 2026-11-13 to 2027-01-08, 2 too many. Near or over it from 2027-01-02, and still on 2027-01-17.
 
 *Present* doesn't add up across places, since a travel day may count in two. Its total is the number of calendar days.
 
 - `--year`, or `--from` and `--to`, choose days and allowances by their date, and pay by the date it was paid. Limits are always checked over the whole record.
+- A notice's dates stop where the performer's record does, so they may still be near the limit after its last one.
 - `--csv` prints one table for a spreadsheet: the totals by `jurisdictions` or `cities`, the `days`, `allowances` or `pay` behind them, or the `notices`. Warnings then go to standard error.
 - A line that begins `Check:` points out duty days with no salary, salary with no duty days, a repeated pay line, or a fee in a place where the performer wasn't.
 - The exit code is 0 even if a limit is broken. It's 1 for a mistake in a file, which is named with its line, 2 for a wrong option or a file that can't be read, and 3 if output was lost.

@@ -90,7 +90,7 @@ test "an export of the whole cast warns of each performer's own limits and pay" 
 
   with_tour(files, () => {
     expect run_command("tour --csv cities").stderr.lines() == [
-      "Bo: OVER THE LIMIT from 2027-01-03: Visa (4 days in any 6). Peak: 5 days in 2026-12-29 to 2027-01-03, 1 too many.",
+      "Bo: OVER THE LIMIT from 2027-01-03: Visa (4 days in any 6). Peak: 5 days in 2026-12-29 to 2027-01-03, 1 too many. Near or over it from 2027-01-01, and still on 2027-01-05.",
       "Bo: Check: no salary covers 9 duty days (2026-12-26 to 2027-01-04).",
     ]
   })
@@ -160,9 +160,10 @@ fn sentence(name: Str, cap: Cap, warning: Warning) -> Text {
   window = Span { first: on(warning.peak_from), last: on(warning.peak_to) }
   peak = "{warning.peak.with_noun("day")} in {window}"
   details = "{rule}. Peak: {peak}, {(warning.peak - cap.max_days()).abs()}"
+  (first, last) = (on(warning.from), on(warning.to))
   match warning.first_over {
-    some(at) => "OVER THE LIMIT from {on(at)}: {details} too many."
-    none => "Near the limit from {on(warning.from)}: {details} to spare."
+    some(at) => "OVER THE LIMIT from {on(at)}: {details} too many. Near or over it from {first}, and still on {last}."
+    none => "Near the limit from {first}: {details} to spare. Still near it on {last}."
   }
 }
 

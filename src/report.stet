@@ -90,10 +90,14 @@ fn describe_notice(notice: Notice) -> Text {
   Notice { limit, during, peak_days, peak_window, first_over } = notice
   rule = "{limit.name} ({limit.max_days.with_noun("day")} in any {limit.window_days})"
   peak = "{peak_days.with_noun("day")} in {peak_window}"
+
+  // These don't say "until", since a notice may end just because the record does.
   if first_over is some(date) {
     "OVER THE LIMIT from {date}: {rule}. Peak: {peak}, {peak_days - limit.max_days} too many."
+      + " Near or over it from {during.first}, and still on {during.last}."
   } else {
     "Near the limit from {during.first}: {rule}. Peak: {peak}, {limit.max_days - peak_days} to spare."
+      + " Still near it on {during.last}."
   }
 }
 

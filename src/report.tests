@@ -26,8 +26,8 @@ test "a statement shows days, totals by place and notices" {
       London          5     5  5,000.00   0.00  5,000.00            6      550.00
     Total            11     9  9,000.00  90.00  9,090.00            9      740.00
 
-    OVER THE LIMIT from 2027-01-03: Visa (4 days in any 6). Peak: 5 days in 2026-12-29 to 2027-01-03, 1 too many.
-    Near the limit from 2026-12-29: Tax (5 days in any 365). Peak: 4 days in 2026-12-26 to 2026-12-30, 1 to spare.
+    OVER THE LIMIT from 2027-01-03: Visa (4 days in any 6). Peak: 5 days in 2026-12-29 to 2027-01-03, 1 too many. Near or over it from 2027-01-01, and still on 2027-01-05.
+    Near the limit from 2026-12-29: Tax (5 days in any 365). Peak: 4 days in 2026-12-26 to 2026-12-30, 1 to spare. Still near it on 2027-01-05.
 
     """
 }
@@ -40,6 +40,16 @@ test "a notice of last spring's peak says that the limit is still near in the au
     """
   statement = Files { itinerary, limits: "Visa,UK,any_part,90,180,75,visitors" }.statement()
   expect statement.notices.any(notice => describe_notice(notice).contains("2027-10-09"))
+}
+
+test "a notice of an autumn breach says that the limit is already near in the spring" {
+  itinerary = """
+    2027-01-05,2027-04-03,show,London,UK
+    2027-04-04,2027-07-11,show,Boston,MA
+    2027-07-12,2027-10-11,show,London,UK
+    """
+  statement = Files { itinerary, limits: "Visa,UK,any_part,90,180,75,visitors" }.statement()
+  expect statement.notices.any(notice => describe_notice(notice).contains("2027-03-20"))
 }
 
 fn dates_in(sentence: Str) -> List<Date> {
