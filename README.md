@@ -68,7 +68,7 @@ The proofs begin once the files have been read, and end at a performer's stateme
 - **The record of days** has each date of the engagement and of the absences exactly once, with the kind and the place that the itinerary and the absences give. It begins and ends at home, unless it reaches 9999-12-31, and each day begins where the last ended. A statement has just the record's days in its period. That the record runs no further than it has to is only tested.
 - **An allowance** is paid for each day that earns one, in the right place and at the daily or travel rate as above. No other day gets one, no date gets two, and the home city pays none. Choosing the row of rules.csv that gives those rates is only tested.
 - **Each place** with a day, pay or an allowance has one line, whose figures count all that belongs there and nothing else. Presence follows that jurisdiction's rule, and no day counts twice in one line.
-- **Every limit** that applies to the performer is checked, by its own way of counting, in the window that ends on every date of the record. Each window that reaches the warning level is in a notice that doesn't understate it, and each time that the performer goes over the limit, a notice gives that date. No notice is for a limit that doesn't apply, and its peak and any date of breach are those of real windows. Where one notice ends and the next begins is only tested.
+- **Every limit** that applies to the performer is checked, by its own way of counting, in the window that ends on every date of the record. Each window that reaches the warning level is in a notice that doesn't understate it, and each time that the performer goes over the limit, a notice gives that date. No notice is for a limit that doesn't apply or a date below the warning level, and its peak and any date of breach are those of real windows. Where one notice ends and the next begins is only tested.
 
 Also only tested: reading the files, the options, the `Check:` lines and all of the output. Generated tours, with several performers and limits, are compared with a separate, slow model (src/model.tests): every row of every CSV table, and the totals and notices that the command prints. A script runs a ten-year tour by 60 performers.
 

@@ -123,14 +123,26 @@ spec fn tells_of_every_window(found: [Notice], limit: Limit, record: [Day]) -> B
   }
 }
 
-// Whether a notice's peak is the count of the window that it names, and any breach is a real one.
+// Whether the limit is near on all of a notice's dates, its peak is the count of the window that it
+// names, and any breach is a real one.
 spec fn is_true_of(notice: Notice, record: [Day]) -> Bool {
   limit = notice.limit
   notice.peak_days >= limit.warn_at
+    and is_near_throughout(notice, record)
     and (notice.first_over is not none) == (notice.peak_days > limit.max_days)
     and (any last in 0..record.size { peaks_at(notice, record, last) })
     and (notice.first_over is none
       or any last in 0..record.size { is_over_at(notice, record, last) })
+}
+
+spec fn is_near_throughout(notice: Notice, record: [Day]) -> Bool {
+  Notice { limit, during, .. } = notice
+  record.size > 0
+    and record[0].date <= during.first
+    and during.last <= record[record.size - 1].date
+    and every last, day in record {
+      if during.first <= day.date <= during.last { days_used(limit, record, last) >= limit.warn_at }
+    }
 }
 
 spec fn peaks_at(notice: Notice, record: [Day], last: Int) -> Bool {
@@ -189,7 +201,8 @@ fn check(limit: Limit, record: [Day]) -> List<Notice> {
 fn notice_of(stretch: Stretch, limit: Limit, record: [Day], totals: [Int]) -> Notice {
   proved require days.are_consecutive(record), totals.size == record.size
   proved require every last, used in totals { used == days_used(limit, record, last) }
-  proved require windows.peaks_at_fullest(stretch, totals), totals[stretch.fullest] >= limit.warn_at
+  proved require windows.peaks_at_fullest(stretch, totals)
+  proved require windows.all_reach(stretch, totals, limit.warn_at)
   proved require windows.passes_at_most_once(stretch, totals, limit.max_days)
   claim result.limit == limit and is_true_of(result, record)
   claim every at in stretch.first..=stretch.last { tells_of(result, limit, record, at) }

@@ -29,7 +29,7 @@ pub fn counts(counted: [Bool], length: Int) -> List<Int> {
 pub fn stretches(totals: [Int], threshold: Int, ceiling: Int) -> List<Stretch> {
   claim every stretch in result {
     peaks_at_fullest(stretch, totals)
-      and totals[stretch.fullest] >= threshold
+      and all_reach(stretch, totals, threshold)
       and passes_at_most_once(stretch, totals, ceiling)
   }
 
@@ -68,6 +68,11 @@ pub spec fn peaks_at_fullest(stretch: Stretch, totals: [Int]) -> Bool {
     and every at in stretch.first..=stretch.last { totals[at] <= totals[stretch.fullest] }
 }
 
+pub spec fn all_reach(stretch: Stretch, totals: [Int], threshold: Int) -> Bool {
+  stretch.last < totals.size
+    and every at in stretch.first..=stretch.last { totals[at] >= threshold }
+}
+
 pub spec fn passes_at_most_once(stretch: Stretch, totals: [Int], ceiling: Int) -> Bool {
   stretch.last < totals.size and every at in stretch.first..stretch.last {
     if totals[at] <= ceiling < totals[at + 1] {
@@ -77,9 +82,9 @@ pub spec fn passes_at_most_once(stretch: Stretch, totals: [Int], ceiling: Int) -
 }
 
 fn stretch_from(first: Size, totals: [Int], threshold: Int, ceiling: Int) -> Stretch {
-  require first < totals.size
+  require first < totals.size, totals[first] >= threshold
   claim result.first == first and peaks_at_fullest(result, totals)
-  claim passes_at_most_once(result, totals, ceiling)
+  claim all_reach(result, totals, threshold) and passes_at_most_once(result, totals, ceiling)
 
   var fullest = first, last = first
   while last + 1 < totals.size and totals[last + 1] >= threshold {
