@@ -44,3 +44,13 @@ test "one performer's home is a night away for another" {
   expect statement.ledger.allowances.map(paid => "{paid.date} {paid.place.city}")
     == ["2026-12-26 New York", "2026-12-27 New York"]
 }
+
+test "a no-break space doesn't lose a rate, or make the home city pay one" {
+  raised = paid(Files { more_rules: "UK,\u{a0},2027-01-01,,200,150" })
+  expect raised.has("2027-01-01 London daily 200.00")
+
+  visiting = paid(Files { cast: "Bo,Boston,MA,,", more_rules: "NY,New\u{a0}York,,,92,69" })
+  expect visiting.has("2026-12-26 New York travel 69.00")
+
+  expect paid(Files { cast: "Ann,New\u{a0}York,NY,," }) == paid(Files {})
+}
