@@ -1,0 +1,66 @@
+import random
+import ./fixtures { Files, refusal }
+import ./spans { all_time }
+import ./totals { Figures }
+import ./worlds { World }
+import ./statements
+
+// What a cell can hold without its author seeing it.
+table Unseen       | characters: Str {
+  nothing          | ""
+  space            | " "
+  line_break       | "\n"
+  no_break_space   | "\u{a0}"
+  wide_space       | "\u{3000}"
+  zero_width_space | "\u{200b}"
+  direction_mark   | "\u{200e}"
+  soft_hyphen      | "\u{ad}"
+}
+
+fn holds_names(heading: Str) -> Bool {
+  ["name", "performer", "city", "jurisdiction"].any(word => heading.contains(word))
+}
+
+// Adds something unseen at both ends of each name, and between its words.
+fn pasted(text: Str, edit rng: random.Rng) -> Text {
+  var rows = text.lines().map(line => line.split(',').map(cell => "{cell}"))
+  headings = copy rows[0]
+  for edit row in rows[1..] {
+    for column in 0..row.size {
+      if not holds_names(headings[column]) { continue }
+      extra = Unseen.all[rng.below(Unseen.all.size)].characters
+      row[column] = "\"{extra}{row[column].replace(" ", " {extra}")}{extra}\""
+    }
+  }
+
+  rows.map(row => row.join(",")).join("\n")
+}
+
+fn outcome(input: Tour, position: Size) -> (List<(Int, Figures)>, List<Int>) {
+  statement = statements.prepare(input, position, all_time)
+  lines = statement.cities + statement.jurisdictions
+  (
+    lines.map(line => (line.days_present, line.figures)),
+    statement.notices.map(notice => notice.peak_days),
+  )
+}
+
+test "what can't be seen in a name changes no figure" (world: World, seed: u32) {
+  files = world.files().by_name()
+  var rng = random.new(seed)
+  input = read(name => pasted(files[name].replace("Port", "Old Port"), edit rng))
+  for position in 0..world.cast.size {
+    expect outcome(input, position) == outcome(world.files().tour(), position)
+  }
+}
+
+test "a name that only looks blank is refused like one that is" {
+  blank = "\"{each(Unseen.all).characters}\""
+  (files, ending) = each(
+    (Files { more_rules: "{blank},,,midnight,1,1" }, "the jurisdiction is blank"),
+    (Files { cast: "{blank},Boston,MA,," }, "the performer's name is blank"),
+    (Files { cast: "Ann,{blank},MA,," }, "a place needs both a city and a jurisdiction"),
+    (Files { limits: "{blank},UK,midnight,4,6,3,everyone" }, "the limit's name is blank"),
+  )
+  expect refusal(() => { _ = files.tour() }).ends_with(ending)
+}
