@@ -24,7 +24,7 @@ SPEC.md is silent on these. Each has the answer that the program gives today.
 ## Other rules
 - A performer's record begins at home. If its last night is away, one more day is added for the journey back, which counts only as presence.
 - An absence in a layoff, or outside the engagement, changes only where the performer is. Days between it and the engagement are spent at home.
-- Names are matched whatever their case, and shown as they were first spelled. Accents count.
+- Names are matched whatever their case, the kind or amount of space around their words, and any invisible characters. One with nothing visible is blank. They're shown as they were first spelled. Accents count.
 - Travelling home straight from leave earns no allowance. Travelling from leave to rejoin the company does.
 - A salary's odd cents go to the cities with the largest remainders, and in a tie to the one that was worked first.
 - A limit gives one notice for each unbroken run of dates at or above its warning level. If the performer comes back within the limit and breaks it again in that run, a new notice begins on that date. The window that it names is the first of the fullest, and never starts before the record does.

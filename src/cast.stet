@@ -1,7 +1,7 @@
 // The performers, and the days on which each was absent from the company.
 import csv
 import time { Date }
-import unicode { name_key }
+import ./names
 import ./places { Place }
 import ./rules { Rules }
 import ./sheets { Row, Source }
@@ -24,10 +24,10 @@ pub fn Performer.absence_on(self, date: Date) -> read Absence? {
   @absences.first_where(absence => absence.span.has(date))
 }
 
-// `positions` finds a performer by the `name_key` of their name.
+// `positions` finds a performer by the `names.key` of their name.
 pub type Cast { pub readonly performers: List<Performer> = [], positions: Map<Text, Size> = Map() }
 
-pub fn Cast.find(self, name: Str) -> Size? { @positions.get(name_key(name)) }
+pub fn Cast.find(self, name: Str) -> Size? { @positions.get(names.key(name)) }
 
 pub fn Cast.position(self, name: Str, source: Source) -> Size {
   @find(name) else fail source.mistake("\"{name}\" isn't in {file}")
@@ -63,7 +63,7 @@ pub fn read(text: Str, tour: Span, edit rules: Rules) -> Cast {
 fn Cast.add_performer(edit self, row: Row<PerformerRow>, tour: Span, edit rules: Rules) {
   Row { source, cells } = row
   name = cells.performer
-  if name.is_empty() { fail source.mistake("the performer's name is blank") }
+  if names.is_blank(name) { fail source.mistake("the performer's name is blank") }
   if @find(name) is not none { fail source.mistake("{name} is listed twice") }
 
   first = max(cells.joined else tour.first, tour.first)
@@ -73,7 +73,7 @@ fn Cast.add_performer(edit self, row: Row<PerformerRow>, tour: Span, edit rules:
   }
 
   home = rules.place(cells.home_city, cells.home_jurisdiction, source)
-  @positions[name_key(name)] = @performers.size
+  @positions[names.key(name)] = @performers.size
   @performers.push(Performer { name, home, engagement: Span { first, last } })
 }
 

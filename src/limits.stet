@@ -1,8 +1,8 @@
 // Rolling limits on the days that a performer may spend in a group of jurisdictions.
 import csv
 import time { Date }
-import unicode
 import ./days { Day }
+import ./names
 import ./places { Place }
 import ./rules { Rules }
 import ./sheets { Row }
@@ -49,15 +49,15 @@ pub fn read(text: Str, rules: Rules) -> List<Limit> {
 fn read_limit(row: Row<LimitRow>, rules: Rules) -> Limit {
   Row { source, cells } = row
   LimitRow { name, counting, max_days, window_days, warn_at, applies_to, .. } = cells
-  if name.is_empty() { fail source.mistake("the limit's name is blank") }
+  if names.is_blank(name) { fail source.mistake("the limit's name is blank") }
   if max_days >= window_days {
     fail source.mistake("max_days has to be less than window_days")
   }
 
   if warn_at > max_days { fail source.mistake("warn_at can't be more than max_days") }
 
-  jurisdictions = cells.jurisdictions.split(';')
-    .map(typed => rules.jurisdiction_name(unicode.trim(typed), source))
+  jurisdictions =
+    cells.jurisdictions.split(';').map(typed => rules.jurisdiction_name(typed.trim(), source))
   Limit { name, jurisdictions, counting, max_days, window_days, warn_at, applies_to }
 }
 

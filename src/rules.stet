@@ -1,8 +1,8 @@
 // The supplied table of day-counting rules and allowance rates.
 import csv
 import time { Date }
-import unicode { name_key }
 import ./money { Rate }
+import ./names
 import ./places { Place }
 import ./sheets { Row, Source }
 import ./spans { all_time }
@@ -19,21 +19,25 @@ data Jurisdiction { counting: Counting, standard: Rates, specials: List<SpecialR
 
 pub type Rules {
   jurisdictions: Map<Text, Jurisdiction> = Map(),
-  // These two give the first spelling of each name, by its `name_key`.
+  // These two give the first spelling of each name, by its `names.key`.
   jurisdiction_names: Map<Text, Text> = Map(),
   city_names: Map<Text, Text> = Map(),
 }
 
 data RuleRow is csv.Csv {
   jurisdiction: Text,
-  city: Text?,
+  city: Text,
   from: Date?,
   counting: Counting?,
   daily_allowance: Rate,
   travel_allowance: Rate,
 }
 
-fn RuleRow.is_standard(self) -> Bool { @city is none and @from is none }
+fn RuleRow.city_key(self) -> Text? {
+  if names.is_blank(@city) { none } else { names.key(@city) }
+}
+
+fn RuleRow.is_standard(self) -> Bool { @city_key() is none and @from is none }
 fn RuleRow.rates(self) -> Rates { Rates { daily: @daily_allowance, travel: @travel_allowance } }
 
 pub const file = "rules.csv"
@@ -55,12 +59,12 @@ pub fn read(text: Str) -> Rules {
 fn Rules.add_jurisdiction(edit self, row: Row<RuleRow>) {
   Row { source, cells } = row
   name = cells.jurisdiction
-  if name.is_empty() { fail source.mistake("the jurisdiction is blank") }
-  if @jurisdiction_names.has(name_key(name)) { fail source.mistake("{name} is listed twice") }
+  if names.is_blank(name) { fail source.mistake("the jurisdiction is blank") }
+  if @jurisdiction_names.has(names.key(name)) { fail source.mistake("{name} is listed twice") }
   counting =
     cells.counting else fail source.mistake("counting has to be any_part, midnight or whole_day")
 
-  @jurisdiction_names[name_key(name)] = name
+  @jurisdiction_names[names.key(name)] = name
   @jurisdictions[name] = Jurisdiction { counting, standard: cells.rates() }
 }
 
@@ -72,7 +76,7 @@ fn Rules.add_special_rates(edit self, row: Row<RuleRow>) {
     fail source.mistake("{name} already counts days by {jurisdiction.counting.name}")
   }
 
-  city_key = cells.city.map(city => name_key(city))
+  city_key = cells.city_key()
   if jurisdiction.specials.any(other => other.city_key == city_key and other.from == cells.from) {
     fail source.mistake("an earlier row has rates for the same place and date")
   }
@@ -82,23 +86,23 @@ fn Rules.add_special_rates(edit self, row: Row<RuleRow>) {
 
 // Returns the table's own spelling of a jurisdiction.
 pub fn Rules.jurisdiction_name(self, typed: Str, source: Source) -> Text {
-  @jurisdiction_names.get(name_key(typed))
+  @jurisdiction_names.get(names.key(typed))
     else fail source.mistake("{file} has no standard row for the jurisdiction \"{typed}\"")
 }
 
 // Every Place in the program comes from here, so its jurisdiction is always in the table.
 pub fn Rules.place(edit self, city: Str, jurisdiction: Str, source: Source) -> Place {
-  if city.is_empty() or jurisdiction.is_empty() {
+  if names.is_blank(city) or names.is_blank(jurisdiction) {
     fail source.mistake("a place needs both a city and a jurisdiction")
   }
 
   name = @jurisdiction_name(jurisdiction, source)
-  Place { jurisdiction: name, city: @city_names.get_or_insert(name_key(city), city) }
+  Place { jurisdiction: name, city: @city_names.get_or_insert(names.key(city), city) }
 }
 
 // Returns none if both cells are blank.
 pub fn Rules.optional_place(edit self, city: Str, jurisdiction: Str, source: Source) -> Place? {
-  if city.is_empty() and jurisdiction.is_empty() { return none }
+  if names.is_blank(city) and names.is_blank(jurisdiction) { return none }
   @place(city, jurisdiction, source)
 }
 
@@ -115,7 +119,7 @@ pub fn Rules.counting(self, jurisdiction: Str) -> Counting {
 // A city's own rates beat its jurisdiction's, and then the latest that have begun apply.
 pub fn Rules.rates(self, place: Place, date: Date) -> Rates {
   jurisdiction = @jurisdictions[place.jurisdiction]
-  jurisdiction.latest_rates(name_key(place.city), date)
+  jurisdiction.latest_rates(names.key(place.city), date)
     else jurisdiction.latest_rates(none, date)
     else jurisdiction.standard
 }

@@ -1,6 +1,6 @@
 // Reads the rows of a CSV file that a person keeps, and remembers where each came from.
 import csv
-import unicode
+import ./names
 
 pub data Source { file: Text, line: Int }
 
@@ -33,7 +33,7 @@ pub fn read<T: csv.Csv + Owned>(file: Str, text: Str) -> List<Row<T>> {
 
 fn read_rows<T: csv.Csv + Owned>(file: Str, text: Str) -> List<Row<T>> {
   var reader = csv.named_reader(text, ',')
-  reader.rename_columns(name => unicode.name_key(name))
+  reader.rename_columns(name => names.key(name))
   for column in csv.column_names<T>() {
     if not reader.names.has(column) {
       fail Source { file, line: 1 }.mistake("the header has no column named {column}")

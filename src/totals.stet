@@ -1,9 +1,9 @@
 // Adds up a performer's days, earnings and allowances by city or by jurisdiction.
-import unicode { name_key }
 import ./allowances { Allowance }
 import ./days { Day }
 import ./earnings { Share }
 import ./money { Money }
+import ./names
 import ./places { Place }
 import ./rules { Rules }
 
@@ -165,7 +165,7 @@ fn distinct_areas(places: [Place], level: Level) -> List<Area> {
   claim every place in places { result.has(level.area(place)) }
 
   areas = Set.of(places.map(place => level.area(place))).keys()
-  areas.sorted_by(area => (name_key(area.jurisdiction), name_key(area.city else "")))
+  areas.sorted_by(area => (names.key(area.jurisdiction), names.key(area.city else "")))
 }
 
 fn Ledger.line(self, level: Level, area: Area, rules: Rules) -> Line {
