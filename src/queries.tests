@@ -17,6 +17,11 @@ test "a missing slip is pointed out" {
     == ["Check: no salary covers 4 duty days (2027-01-01 to 2027-01-04)."]
 }
 
+test "a slip that was taken back doesn't stand in for a missing one" {
+  expect asked(whole_tour + whole_tour.replace("9000", "-9000"))
+    == ["Check: no salary covers 9 duty days (2026-12-26 to 2027-01-04)."]
+}
+
 test "a repeated line is pointed out, and still counted" {
   payslips = whole_tour.repeat(2)
   expect asked(payslips) == ["Check: payslips.csv, line 3 repeats line 2. Both are counted."]
