@@ -1,6 +1,8 @@
 import ./fixtures { Files }
+import ./money { Money }
 import ./report
 import ./spans { all_time, calendar_year }
+import ./worlds { Slip, offsets, on }
 
 fn asked(payslips: Str, period: Span = all_time) -> List<Text> {
   report.remarks(Files { payslips }.statement(period))
@@ -20,6 +22,28 @@ test "a missing slip is pointed out" {
 test "a slip that was taken back doesn't stand in for a missing one" {
   expect asked(whole_tour + whole_tour.replace("9000", "-9000"))
     == ["Check: no salary covers 9 duty days (2026-12-26 to 2027-01-04)."]
+}
+
+fn salary_row(slip: Slip, cents: Int) -> Text {
+  dates = "{on(slip.from)},{on(slip.from + slip.extra_days)}"
+  "Ann,{on(slip.paid)},salary,{dates},{Money.units(cents)},,\n"
+}
+
+test "a duty day is unpaid unless a slip that was kept covers it" (
+  kept: Slip?,
+  reversed: List<Slip>,
+) {
+  var payslips = kept.map(slip => salary_row(slip, Int(slip.cents).abs() + 1)) else ""
+  for slip in reversed {
+    payslips = salary_row(slip, slip.cents) + payslips + salary_row(slip, -Int(slip.cents))
+  }
+
+  statement = Files { payslips }.statement()
+  covered =
+    kept.map(slip => offsets(slip.from, slip.from + slip.extra_days).map(at => on(at))) else []
+  unpaid = statement.ledger.days.count(day => day.kind.is_duty and not covered.has(day.date))
+  expect statement.queries.sum(query => if query is :unpaid_duty(count, _) { count } else { 0 })
+    == unpaid
 }
 
 test "a repeated line is pointed out, and still counted" {
