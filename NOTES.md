@@ -29,6 +29,7 @@ SPEC.md is silent on these. Each has the answer that the program gives today.
 - A salary's odd cents go to the cities with the largest remainders, and in a tie to the one that was worked first.
 - A limit gives one notice for each unbroken run of dates at or above its warning level. If the performer comes back within the limit and breaks it again in that run, a new notice begins on that date. The window that it names is the first of the fullest, and never starts before the record does.
 - A salary whose period runs past the itinerary or the engagement is shared in full among the duty days that are known.
+- Salary lines with the same `from` and `to` cover those days only if they add up to more than zero.
 - A fee doesn't change its day: a rest day stays one, and a fee's named place gains no day of presence.
 - With `--csv`, a warning that can't be written to standard error counts as lost output.
 - CSV output begins with a byte-order mark, and a name that a spreadsheet would run as a formula gets a leading apostrophe.

@@ -1,6 +1,6 @@
 // Finds what an accountant should ask about: pay that's allowed, but may well be a slip of the pen.
-import time { Date }
 import ./days { Day }
+import ./money { Money }
 import ./payslips { Payment }
 import ./places { Place }
 import ./sheets { Source }
@@ -24,8 +24,11 @@ pub fn find(payments: [Payment], record: [Day], period: Span) -> List<Query> {
     }
   }
 
+  salaried = salaried_periods(payments)
   unpaid = record.filter(
-    day => day.kind.is_duty and period.has(day.date) and not has_salary(payments, day.date)
+    day => day.kind.is_duty
+      and period.has(day.date)
+      and not salaried.any(span => span.has(day.date))
   )
   if unpaid.first() is some(first) and unpaid.last() is some(last) {
     queries.push(:unpaid_duty(unpaid.size, Span { first: first.date, last: last.date }))
@@ -52,6 +55,13 @@ fn is_repeat(a: Payment, b: Payment) -> Bool {
   a.paid == b.paid and a.work == b.work and a.amount == b.amount
 }
 
-fn has_salary(payments: [Payment], date: Date) -> Bool {
-  payments.any(payment => payment.work is :salary(period) and period.has(date))
+// The periods that have some salary left after their corrections.
+fn salaried_periods(payments: [Payment]) -> List<Span> {
+  var kept = Map<Span, Money>()
+  for payment in payments {
+    if payment.work is :salary(period) { kept.get_or_insert(period, 0) += payment.amount }
+  }
+
+  kept.retain((_, amount) => amount > 0)
+  kept.keys()
 }
