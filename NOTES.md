@@ -3,14 +3,17 @@
 ## Open questions
 SPEC.md is silent on these. Each has the answer that the program gives today.
 
+- **Do days outside the files count toward a limit?** No, only the days of the record do, from the engagement or first absence to the last journey home. So "No day limit is near" can be wrong for an `everyone` limit that covers a performer's own home, or for someone who joined before the itinerary begins. An absence at home on an earlier or later date extends the record to it. The program could instead assume that unlisted days are spent at home, or say that it can't tell.
+- **What if a salary's period runs past the itinerary or the engagement?** It's shared in full among the duty days that are known, with no remark. If a tour opens abroad on 30 December, all of December's salary goes there. It could get a `Check:` line, or be refused.
+- **Should a city that's spelled two ways be pointed out?** It isn't. Rates for "Orleans" are never used in "Orléans", and someone from "New York City" gets allowances in "New York". Accents could be ignored, or unused city rates listed.
+- **Does the journey home earn an allowance if it falls in a layoff, after the engagement or straight after leave?** No, even if that leave was spent with the company. It could earn the travel rate.
 - **Which days are duty days?** Shows, rehearsals and company travel. Rest, sickness, leave and layoffs aren't. Some tax offices count rest days too.
-- **Can a day have work in one city and end in another?** No. A day has a start and an end, and its duty counts where it ends. For a matinee followed by a night journey, list the travel on the next day. Places passed through aren't counted.
+- **Can a day have work in one city and end in another?** No. A day has a start and an end, and its duty counts where it ends. So does a fee that names no place, even on a rest day that began elsewhere, though that could be refused as it is on a travel day. For a matinee followed by a night journey, list the travel on the next day. Places passed through aren't counted.
 - **Is salary apportioned slip by slip, or over the year?** Slip by slip, over the duty days of the slip's own period, so a raise stays where it was earned.
 - **Where does salary go if its period has no duty day,** as in a week of paid leave? To the performer's home, and the statement points it out.
 - **Which year has a slip that's earned in December and paid in January?** The year in which it was paid, since earnings add up to pay *received*. Its places are still December's.
 - **Is there more than one currency?** No. All pay and rates have to be given in the same one.
 - **Are there limits by calendar year, or by months?** No, a window is a number of days. One of 366 days never misses a breach of either yearly kind, but may report one that isn't.
-- **Do days at home before and after the tour count toward a limit?** No, only the days of the record do, from the engagement or first absence to the last journey home. So a limit for `everyone` that covers a performer's own home may be undercounted. An absence at home on an earlier or later date extends the record to it.
 - **Where do homes and joining dates come from?** From a cast list, which SPEC.md doesn't mention. The supplied table is two files, as one limit can cover several jurisdictions.
 
 ## Rules that must always hold
@@ -19,16 +22,15 @@ SPEC.md is silent on these. Each has the answer that the program gives today.
 3. My fee for an extra performance stays whole, where I earned it.
 4. Each of my days is classified once. A travel day may count as presence in two places, but never twice in one.
 5. No day earns me more than one allowance.
-6. If any window takes me near a day limit or over it, I'm told, even if the window spans the new year.
+6. If any window takes me near a day limit or over it, I'm told, even if the window spans the new year. I'm given the date of each breach.
 
 ## Other rules
 - A performer's record begins at home. If its last night is away, one more day is added for the journey back, which counts only as presence.
 - An absence in a layoff, or outside the engagement, changes only where the performer is. Days between it and the engagement are spent at home.
 - Names are matched whatever their case, the kind or amount of space around their words, and any invisible characters. One with nothing visible is blank. They're shown as they were first spelled. Accents count.
-- Travelling home straight from leave earns no allowance. Travelling from leave to rejoin the company does.
+- Travelling from leave to rejoin the company earns an allowance.
 - A salary's odd cents go to the cities with the largest remainders, and in a tie to the one that was worked first.
 - A limit gives one notice for each unbroken run of dates at or above its warning level. If the performer comes back within the limit and breaks it again in that run, a new notice begins on that date. The window that it names is the first of the fullest, and never starts before the record does.
-- A salary whose period runs past the itinerary or the engagement is shared in full among the duty days that are known.
 - Salary lines with the same `from` and `to` cover those days only if they add up to more than zero.
 - A fee doesn't change its day: a rest day stays one, and a fee's named place gains no day of presence.
 - With `--csv`, a warning that can't be written to standard error counts as lost output.

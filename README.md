@@ -34,9 +34,9 @@ The last of those prints:
 - The exit code is 0 even if a limit is broken. It's 1 for a mistake in a file, which is named with its line, 2 for a wrong option or a file that can't be read, and 3 if output was lost.
 
 ## The files
-The folder holds six CSV files in UTF-8. Start from those in example/. Each needs all of its columns, in any order, and other columns are ignored. Dates are written 2026-12-31, and `from` and `to` are both included. Amounts are written 1234.50, up to ten billion, all in one currency.
+The folder holds six CSV files in UTF-8. Start from those in example/. Each needs all of its columns, in any order, and other columns are ignored, though no two may share a heading. Dates are written 2026-12-31, and `from` and `to` are both included. Amounts are written 1234.50, up to ten billion, all in one currency.
 
-**itinerary.csv** has `from, to, activity, city, jurisdiction`, and lists every date of the tour once. A blank `to` means one day. The place is *where each day ends*, so a travel row names its destination, or is blank if everyone goes home. A layoff has no place, and is spent at home. List future dates too, to hear of a limit in advance.
+**itinerary.csv** has `from, to, activity, city, jurisdiction`, and lists every date of the tour once. A blank `to` means one day. The place is *where each day ends*, so a travel row names its destination, or is blank if everyone goes home. A layoff has no place, and is spent at home. List future dates too, to hear of a limit in advance. Keep last year's, since windows and pay slips reach back into them.
 
 | Kind of day | Duty day | Allowance |
 |-|-|-|
@@ -68,7 +68,7 @@ The proofs begin once the files have been read, and end at a performer's stateme
 - **The record of days** has each date of the engagement and of the absences exactly once, with the kind and the place that the itinerary and the absences give. It begins and ends at home, unless it reaches 9999-12-31, and each day begins where the last ended. A statement has just the record's days in its period. That the record runs no further than it has to is only tested.
 - **An allowance** is paid for each day that earns one, in the right place and at the daily or travel rate as above. No other day gets one, no date gets two, and the home city pays none. Choosing the row of rules.csv that gives those rates is only tested.
 - **Each place** with a day, pay or an allowance has one line, whose figures count all that belongs there and nothing else. Presence follows that jurisdiction's rule, and no day counts twice in one line.
-- **Every limit** that applies to the performer is checked, by its own way of counting, in the window that ends on every date of the record. Each window that reaches the warning level is in a notice that doesn't understate it, and each time that the performer goes over the limit, a notice gives that date. No notice is for a limit that doesn't apply or a date below the warning level, and its peak and any date of breach are those of real windows. Where one notice ends and the next begins is only tested.
+- **Every limit** that applies to the performer is checked, by its own way of counting, in the window that ends on every date of the record. Days outside the record never count, even at home. Each window that reaches the warning level is in a notice that doesn't understate it, and each time that the performer goes over the limit, a notice gives that date. No notice is for a limit that doesn't apply or a date below the warning level, and its peak and any date of breach are those of real windows. Where one notice ends and the next begins is only tested.
 
 Also only tested: reading the files, the options, the `Check:` lines and all of the output. Generated tours, with several performers and limits, are compared with a separate, slow model (src/model.tests): every row of every CSV table, and the totals and notices that the command prints. A script runs a ten-year tour by 60 performers.
 
