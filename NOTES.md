@@ -6,15 +6,6 @@ SPEC.md is silent on these. Each has the answer that the program gives today.
 - **Do days outside the files count toward a limit?** No, only the days of the record do, from the engagement or first absence to the last journey home. So "No day limit is near" can be wrong for an `everyone` limit that covers a performer's own home, or for someone who joined before the itinerary begins. An absence at home on an earlier or later date extends the record to it. The program could instead assume that unlisted days are spent at home, or say that it can't tell.
 - **What if a salary's period runs past the itinerary or the engagement?** It's shared in full among the duty days that are known, with no remark. If a tour opens abroad on 30 December, all of December's salary goes there. It could get a `Check:` line, or be refused.
 - **Should a city that's spelled two ways be pointed out?** It isn't. Rates for "Orleans" are never used in "Orléans", and someone from "New York City" gets allowances in "New York". Accents could be ignored, or unused city rates listed.
-- **Does the journey home earn an allowance if it falls in a layoff, after the engagement or straight after leave?** No, even if that leave was spent with the company. It could earn the travel rate.
-- **Which days are duty days?** Shows, rehearsals and company travel. Rest, sickness, leave and layoffs aren't. Some tax offices count rest days too.
-- **Can a day have work in one city and end in another?** No. A day has a start and an end, and its duty counts where it ends. So does a fee that names no place, even on a rest day that began elsewhere, though that could be refused as it is on a travel day. For a matinee followed by a night journey, list the travel on the next day. Places passed through aren't counted.
-- **Is salary apportioned slip by slip, or over the year?** Slip by slip, over the duty days of the slip's own period, so a raise stays where it was earned.
-- **Where does salary go if its period has no duty day,** as in a week of paid leave? To the performer's home, and the statement points it out.
-- **Which year has a slip that's earned in December and paid in January?** The year in which it was paid, since earnings add up to pay *received*. Its places are still December's.
-- **Is there more than one currency?** No. All pay and rates have to be given in the same one.
-- **Are there limits by calendar year, or by months?** No, a window is a number of days. One of 366 days never misses a breach of either yearly kind, but may report one that isn't.
-- **Where do homes and joining dates come from?** From a cast list, which SPEC.md doesn't mention. The supplied table is two files, as one limit can cover several jurisdictions.
 
 ## Rules that must always hold
 1. My earnings by place add up to the pay that I received, to the cent.
@@ -25,6 +16,9 @@ SPEC.md is silent on these. Each has the answer that the program gives today.
 6. If any window takes me near a day limit or over it, I'm told, even if the window spans the new year. I'm given the date of each breach.
 
 ## Other rules
+- A day has a start and an end, and places passed through aren't counted. Its duty counts where it ends. So does a fee that names no place, even on a rest day that began elsewhere. For a matinee followed by a night journey, list the travel on the next day.
+- Salary is apportioned slip by slip, so a raise stays where it was earned. A slip that's earned in December and paid in January is in January's year, with December's places.
+- A window is a number of days, never months or a calendar year. One of 366 days never misses a breach of a yearly limit, but may report one that isn't.
 - A performer's record begins at home. If its last night is away, one more day is added for the journey back, which counts only as presence.
 - An absence in a layoff, or outside the engagement, changes only where the performer is. Days between it and the engagement are spent at home.
 - Names are matched whatever their case, the kind or amount of space around their words, and any invisible characters. One with nothing visible is blank. They're shown as they were first spelled. Accents count.

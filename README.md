@@ -56,6 +56,7 @@ The folder holds six CSV files in UTF-8. Start from those in example/. Each need
 - Each jurisdiction, including anyone's home, needs a standard row with no `city` or `from`. Its `counting` says what makes a day of presence: being there for `any_part` of it, at the `midnight` that ends it, or for the `whole_day`.
 - Other rows give rates for one city, or from a date, or both. A city's rates beat its jurisdiction's.
 - A day's allowance is that of the place where it ends, at the travel rate if it began elsewhere. The home city pays none, but the journey home earns the travel rate of the place that's left.
+- A journey home earns nothing in a layoff, after the engagement or straight after leave, even leave that was spent with the company. If it's to be paid, list a `travel` day before the layoff.
 
 **limits.csv** has `name, jurisdictions, counting, max_days, window_days, warn_at, applies_to`. A limit allows `max_days` in any `window_days`, across jurisdictions separated by `;`. Notice is given from `warn_at` days. `counting` is as above, or `duty` for duty days. It applies to `everyone`, or just to `visitors`, whose home is elsewhere.
 
