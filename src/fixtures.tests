@@ -32,9 +32,10 @@ const itinerary_rows = """
 
   """
 
-// The rows of each input file, without its header.
+// The rows of each input file. Only `rules` has its header.
 pub data Files {
-  more_rules: Text = "",  // these follow the rows of `rules_csv`
+  rules: Text = rules_csv,
+  more_rules: Text = "",  // these follow the rows of `rules`
   itinerary: Text = itinerary_rows,
   cast: Text = "Ann,New York,NY,,",
   absences: Text = "",
@@ -44,7 +45,7 @@ pub data Files {
 
 pub fn Files.by_name(self) -> Map<Text, Text> {
   var files = Map<Text, Text>()
-  files["rules.csv"] = rules_csv + @more_rules
+  files["rules.csv"] = @rules + @more_rules
   files["itinerary.csv"] = "from,to,activity,city,jurisdiction\n{@itinerary}"
   files["cast.csv"] = "performer,home_city,home_jurisdiction,joined,left\n{@cast}"
   files["absences.csv"] = "performer,from,to,reason,city,jurisdiction\n{@absences}"

@@ -218,3 +218,97 @@ test "a period may be open at either end, and the two parts hold all of the pay"
     expect output.contains("Period: {period}\n") and output.contains("Pay received: {pay}\n")
   })
 }
+
+// Six days in March. The tests below give the whole of what's printed for variations on them.
+const montreal_week = Files {
+  rules: """
+    jurisdiction,city,from,counting,daily_allowance,travel_allowance
+    US-NY,,,any_part,68,51
+    CA-QC,,,midnight,72,54
+
+    """,
+  itinerary: """
+    2027-03-01,,travel,Montréal,CA-QC
+    2027-03-02,2027-03-05,show,Montréal,CA-QC
+    2027-03-06,,travel,,
+    """,
+  cast: "Ada,New York,US-NY,,",
+  payslips: week_salary("Ada"),
+}
+
+fn week_salary(name: Str) -> Text { "{name},2027-03-11,salary,2027-03-01,2027-03-06,1200.00,,\n" }
+
+fn week_heading(
+  name: Str,
+  home: Str = "New York (US-NY)",
+  period: Str = "the whole tour",
+  pay: Str = "1,200.00",
+) -> Text {
+  """
+    == {name} ==
+    Home: {home}
+    Period: {period}
+    Days: 4 show, 2 travel
+    Pay received: {pay}
+
+    Place       Present  Duty    Salary  Fees  Earnings  Allow. days  Allowances
+    """
+}
+
+const new_yorker_rows = """
+  CA-QC             5     5  1,000.00  0.00  1,000.00            6      396.00
+    Montréal        5     5  1,000.00  0.00  1,000.00            6      396.00
+  US-NY             2     1    200.00  0.00    200.00            0        0.00
+    New York        2     1    200.00  0.00    200.00            0        0.00
+  Total             6     6  1,200.00  0.00  1,200.00            6      396.00
+  """
+
+fn printed(stdout: Str) -> CommandResult { CommandResult { exit_code: 0, stdout: "{stdout}\n" } }
+
+test "an all-clear gives its dates, and says which limit misses earlier days at home"
+    with scenarios {
+  limits = """
+    Québec stay,CA-QC,any_part,90,180,75,everyone
+    New York residence,US-NY,any_part,183,365,160,everyone
+    New York work,US-NY,duty,14,365,10,everyone
+    New York visit,US-NY,any_part,30,365,25,visitors
+    """
+  with_tour(Files { ..montreal_week, limits }, () => {
+    expect run_command("tour") == printed("""
+      {week_heading("Ada")}
+      {new_yorker_rows}
+
+      No day limit is near on the recorded days, 2027-03-01 to 2027-03-06.
+      Check: New York residence may be undercounted, as days before 2027-03-01 aren't recorded.
+      """)
+  })
+}
+
+test "a limit isn't undercounted if the record just holds the first day's window" with scenarios {
+  files = Files {
+    ..montreal_week,
+    cast: "Ada,New York,US-NY,,\nBo,New York,US-NY,,",
+    absences: """
+      Ada,2027-02-20,2027-02-27,leave,Laval,CA-QC
+      Bo,2027-02-21,2027-02-27,leave,Laval,CA-QC
+      """,
+    payslips: week_salary("Ada") + week_salary("Bo"),
+    limits: "Home stay,US-NY,midnight,8,10,6,everyone",
+  }
+
+  with_tour(files, () => {
+    expect run_command("tour --from 2027-03-01") == printed("""
+      {week_heading("Ada", period: "from 2027-03-01")}
+      {new_yorker_rows}
+
+      No day limit is near on the recorded days, 2027-02-20 to 2027-03-06.
+
+
+      {week_heading("Bo", period: "from 2027-03-01")}
+      {new_yorker_rows}
+
+      No day limit is near on the recorded days, 2027-02-21 to 2027-03-06.
+      Check: Home stay may be undercounted, as days before 2027-02-21 aren't recorded.
+      """)
+  })
+}

@@ -89,3 +89,19 @@ test "a slip is checked in the year it was paid, against the days of any year" {
   expect asked(payslips, calendar_year(2027))
     == ["Check: payslips.csv, line 4 repeats line 3. Both are counted."]
 }
+
+test "joining before the itinerary begins is pointed out, in any year's statement" {
+  (joined, expected) = each(
+    ("2026-12-25", "Check: joined on 2026-12-25, but the itinerary begins on 2026-12-26."),
+    ("0000-01-01", "Check: joined on 0000-01-01, but the itinerary begins on 2026-12-26."),
+    ("2026-12-26", ""),
+  )
+  files = Files { cast: "Ann,New York,NY,{joined},", payslips: whole_tour }
+  expect report.remarks(files.statement(calendar_year(each(2026, 2030)))).join("\n") == expected
+}
+
+test "a window that's longer than the calendar is undercounted" {
+  limits = "Life,NY,any_part,900,{Int.max_value()},800,everyone"
+  expect report.remarks(Files { limits, payslips: whole_tour }.statement())
+    == ["Check: Life may be undercounted, as days before 2026-12-26 aren't recorded."]
+}

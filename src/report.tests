@@ -86,3 +86,9 @@ test "a year with nothing in it still has a statement" {
 test "a name can't send commands to the terminal" {
   expect not page(Files { cast: "A\u{1b}[2J,B\u{1b}[2J,NY,," }.statement()).contains("\u{1b}")
 }
+
+test "an all-clear for a record of one day gives one date" {
+  files = Files { cast: "Ann,New York,NY,,2026-12-26", limits: "Visa,UK,midnight,4,6,3,visitors" }
+  expect page(files.statement())
+    .contains("No day limit is near on the recorded days, 2026-12-26.\n")
+}
