@@ -1,7 +1,7 @@
 // These tests run the real main on a simulated machine.
 import server/scenarios { CommandResult, run_command, write_file }
 import ./fixtures { Files, rules_csv }
-import ./model { Warning }
+import ./model { Model, Warning }
 import ./model_tables { Expected, rows_of }
 import ./money { Money }
 import ./worlds { Cap, Period, Region, Town, World, on }
@@ -141,9 +141,35 @@ fn expected_page(name: Str, expected: Expected) -> List<Text> {
   }
 
   lines.push("Total {expected.days().size} {expected.figures(Town.all)}")
-  warnings = expected_warnings(expected)
-  if warnings.is_empty() { lines.push("No day limit is near.") }
-  lines.map(line => line.replace(",", " ")) + warnings
+  var warnings = expected_warnings(expected)
+  if warnings.is_empty() { warnings.push(all_clear(expected.model)) }
+  lines.map(line => line.replace(",", " ")) + warnings + expected_checks(expected)
+}
+
+fn all_clear(model: Model) -> Text {
+  if not model.world.caps.any(cap => model.is_bound(cap)) { return "No day limit applies." }
+
+  record = model.record()
+  last = if record.size == 1 { "" } else { " to {on(record[record.size - 1])}" }
+  "No day limit is near on the recorded days, {on(record[0])}{last}."
+}
+
+// The `Check:` lines about what the files leave out.
+fn expected_checks(expected: Expected) -> List<Text> {
+  model = expected.model
+  var checks = List<Text>()
+  for number, cap in model.world.caps {
+    if not model.is_undercounted(cap) { continue }
+    checks.push(
+      "L{number} may be undercounted, as days before {on(model.record()[0])} aren't recorded."
+    )
+  }
+
+  if model.member.joins is some(at) and at < 0 {
+    checks.push("joined on {on(at)}, but the itinerary begins on {on(0)}.")
+  }
+
+  checks.map(check => "Check: {check}")
 }
 
 fn expected_warnings(expected: Expected) -> List<Text> {
@@ -170,8 +196,10 @@ fn sentence(name: Str, cap: Cap, warning: Warning) -> Text {
 // Drops the padding of columns, and the commas in large amounts.
 fn plain(line: Str) -> Text { line.replace(",", "").words().list().join(" ") }
 
+// The model doesn't have the checks for slips of the pen in pay, which queries.tests covers.
 fn is_modeled(line: Str) -> Bool {
-  line.cut(' ').0 is not "" | "Home:" | "Period:" | "Days:" | "Place" | "Check:"
+  line.cut(' ').0 is not "" | "Home:" | "Period:" | "Days:" | "Place"
+    and not ["duty day", "has a fee in", "repeats line"].any(words => line.contains(words))
 }
 
 test "the printed figures and warnings match the model" (world: World, period: Period)
@@ -200,9 +228,9 @@ test "one performer's export has their own rows and all of their warnings" (
       result = run_command("tour --performer {name} --csv {table.name} {period_options(period)}")
       expect result.exit_code == 0
       expect rows_of(result.stdout) == expected.rows(table).map(row => "{name},{row}")
-      warnings = result.stderr.lines().filter(line => not line.starts_with("{name}: Check:"))
+      warnings = result.stderr.lines().filter(line => is_modeled(line))
       expect warnings.map(line => copy line)
-        == expected_warnings(expected).map(warning => "{name}: {warning}")
+        == (expected_warnings(expected) + expected_checks(expected)).map(line => "{name}: {line}")
     }
   })
 }

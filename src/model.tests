@@ -151,3 +151,12 @@ pub fn Model.warnings(self, cap: Cap) -> List<Warning> {
 
   warnings
 }
+
+// Whether a day at home before the record would be in the window that ends on joining.
+pub fn Model.is_undercounted(self, cap: Cap) -> Bool {
+  record = @record()
+  @is_bound(cap)
+    and cap.regions().has(@member.home.region)
+    and cap.counting != :duty
+    and offsets(@joined + 1 - cap.window(), @joined).any(at => not record.has(at))
+}

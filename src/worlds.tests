@@ -23,6 +23,7 @@ pub fn Region.towns(self) -> List<Town> { Town.all.filter(town => town.region ==
 
 pub type Few = Int where 1 <= it <= 4
 pub type Offset = Int where 0 <= it <= 12
+pub type SignedOffset = Int where -4 <= it <= 12  // this may be before the tour
 
 // A row of the itinerary.
 pub data Leg { activity: Activity, days: Few, town: Town, travels_home: Bool }
@@ -34,7 +35,7 @@ pub data Slip { from: Offset, extra_days: Offset, paid: Offset, cents: i32, fee_
 
 pub data Member {
   home: Town,
-  joins: Offset?,
+  joins: SignedOffset?,
   extra_days: Offset?,
   absences: List<Away>,
   slips: List<Slip>,
@@ -88,9 +89,10 @@ pub fn Leg.bed(self) -> Town? {
 // The leg that the company is on, for each day of the tour.
 pub fn World.calendar(self) -> List<Leg> { @legs.flat_map(leg => List.filled(leg.days, leg)) }
 
-// Nobody joins after the last day, which the cast list would refuse.
+// The first day of the engagement. Nobody joins after the last day, which the cast list would
+// refuse.
 pub fn World.joined(self, member: Member) -> Int {
-  min(member.joins else 0, @legs.sum(leg => Int(leg.days)) - 1)
+  min(max(member.joins else 0, 0), @legs.sum(leg => Int(leg.days)) - 1)
 }
 
 // Pairs each absence with its first day, which may be before the tour or after it.
@@ -141,7 +143,7 @@ pub fn World.files(self) -> Files {
 }
 
 fn add_member(edit files: Files, name: Str, member: Member, joined: Int) {
-  first = member.joins.map(_ => "{on(joined)}") else ""
+  first = member.joins.map(at => "{on(min(at, joined))}") else ""
   last = member.extra_days.map(days => "{on(joined + days)}") else ""
   files.cast += "{name},{cells(member.home)},{first},{last}\n"
   for (start, away) in member.dated_absences() {
