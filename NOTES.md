@@ -3,7 +3,6 @@
 ## Open questions
 SPEC.md is silent on these. Each has the answer that the program gives today.
 
-- **Do days outside the files count toward a limit?** No, only the days of the record do, from the engagement or first absence to the last journey home. So "No day limit is near" can be wrong for an `everyone` limit that covers a performer's own home, or for someone who joined before the itinerary begins. An absence at home on an earlier or later date extends the record to it. The program could instead assume that unlisted days are spent at home, or say that it can't tell.
 - **What if a salary's period runs past the itinerary or the engagement?** It's shared in full among the duty days that are known, with no remark. If a tour opens abroad on 30 December, all of December's salary goes there. It could get a `Check:` line, or be refused.
 - **Should a city that's spelled two ways be pointed out?** It isn't. Rates for "Orleans" are never used in "Orléans", and someone from "New York City" gets allowances in "New York". Accents could be ignored, or unused city rates listed.
 
@@ -14,11 +13,13 @@ SPEC.md is silent on these. Each has the answer that the program gives today.
 4. Each of my days is classified once. A travel day may count as presence in two places, but never twice in one.
 5. No day earns me more than one allowance.
 6. If any window takes me near a day limit or over it, I'm told, even if the window spans the new year. I'm given the date of each breach.
+7. An all-clear always tells me which dates it covers, and I'm warned if unrecorded days at home could count toward a limit when I join.
 
 ## Other rules
 - A day has a start and an end, and places passed through aren't counted. Its duty counts where it ends. So does a fee that names no place, even on a rest day that began elsewhere. For a matinee followed by a night journey, list the travel on the next day.
 - Salary is apportioned slip by slip, so a raise stays where it was earned. A slip that's earned in December and paid in January is in January's year, with December's places.
 - A window is a number of days, never months or a calendar year. One of 366 days never misses a breach of a yearly limit, but may report one that isn't.
+- A performer's engagement is the part of the itinerary from `joined` to `left`. So for someone who joined before the itinerary begins, the window that may be undercounted is the one that ends on the itinerary's first date.
 - A performer's record begins at home. If its last night is away, one more day is added for the journey back, which counts only as presence.
 - An absence in a layoff, or outside the engagement, changes only where the performer is. Days between it and the engagement are spent at home.
 - Names are matched whatever their case, the kind or amount of space around their words, and any invisible characters. One with nothing visible is blank. They're shown as they were first spelled. Accents count.

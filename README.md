@@ -28,9 +28,13 @@ The last of those prints:
 *Present* doesn't add up across places, since a travel day may count in two. Its total is the number of calendar days.
 
 - `--year`, or `--from` and `--to`, choose days and allowances by their date, and pay by the date it was paid. Limits are always checked over the whole record.
+- Only a performer's recorded days count toward a limit: those from their engagement or first absence to their last journey home. With no notice, the statement says `No day limit is near on the recorded days, FIRST to LAST.`, or `No day limit applies.` An absence at home on an earlier or later date extends the record to it.
 - A notice's dates stop where the performer's record does, so they may still be near the limit after its last one.
 - `--csv` prints one table for a spreadsheet: the totals by `jurisdictions` or `cities`, the `days`, `allowances` or `pay` behind them, or the `notices`. Warnings then go to standard error.
-- A line that begins `Check:` points out duty days with no salary, salary with no duty days, a repeated pay line, or a fee in a place where the performer wasn't.
+- A line that begins `Check:` changes no figure. In this order, these lines point out:
+  - salary with no duty days, a fee in a place where the performer wasn't, a repeated pay line, or duty days with no salary
+  - whatever the period, a limit that counts their days at home, if its window on the first day of their engagement begins before their record
+  - whatever the period, a `joined` that's before the itinerary begins
 - The exit code is 0 even if a limit is broken. It's 1 for a mistake in a file, which is named with its line, 2 for a wrong option or a file that can't be read, and 3 if output was lost.
 
 ## The files

@@ -16,6 +16,7 @@ pub data Absence { source: Source, span: Span, reason: Reason, place: Place? }
 pub data Performer {
   name: Text,
   home: Place,
+  joined: Date?,
   engagement: Span,  // the part of the itinerary for which they are in the company
   absences: List<Absence> = [],
 }
@@ -74,7 +75,7 @@ fn Cast.add_performer(edit self, row: Row<PerformerRow>, tour: Span, edit rules:
 
   home = rules.place(cells.home_city, cells.home_jurisdiction, source)
   @positions[names.key(name)] = @performers.size
-  @performers.push(Performer { name, home, engagement: Span { first, last } })
+  @performers.push(Performer { name, home, joined: cells.joined, engagement: Span { first, last } })
 }
 
 pub fn Cast.read_absences(edit self, text: Str, edit rules: Rules) {

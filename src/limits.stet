@@ -1,6 +1,7 @@
 // Rolling limits on the days that a performer may spend in a group of jurisdictions.
 import csv
 import time { Date }
+import ./cast { Performer }
 import ./days { Day }
 import ./names
 import ./places { Place }
@@ -63,7 +64,16 @@ fn read_limit(row: Row<LimitRow>, rules: Rules) -> Limit {
 
 fn Limit.covers(self, place: Place) -> Bool { @jurisdictions.has(place.jurisdiction) }
 
-fn Limit.binds(self, home: Place) -> Bool { @applies_to == :everyone or not @covers(home) }
+pub fn Limit.binds(self, home: Place) -> Bool { @applies_to == :everyone or not @covers(home) }
+
+// Whether days at home from before `recorded_from` would count when the engagement begins.
+pub fn Limit.is_undercounted(self, performer: Performer, recorded_from: Date) -> Bool {
+  days_recorded = time.days_between(recorded_from, performer.engagement.first) + 1
+  @binds(performer.home)
+    and @covers(performer.home)
+    and @counting != :duty
+    and days_recorded < @window_days
+}
 
 fn Limit.counts(self, day: Day) -> Bool {
   match @counting {

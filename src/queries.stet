@@ -1,20 +1,33 @@
-// Finds what an accountant should ask about: pay that's allowed, but may well be a slip of the pen.
+// Finds what an accountant should ask about: pay that's allowed, but may well be a slip of the pen,
+// and answers that rest on something that the files leave out.
+import time { Date }
+import ./cast { Performer }
 import ./days { Day }
+import ./limits { Limit }
 import ./money { Money }
 import ./payslips { Payment }
 import ./places { Place }
 import ./sheets { Source }
 import ./spans { Span }
+import ./tour { Tour }
 
 pub type Query =
   | no_duty_days(Source)
   | fee_elsewhere(Source, venue: Place)
   | repeated(Source, first: Source)
   | unpaid_duty(count: Int, between: Span)
+  | undercounted(Limit, recorded_from: Date)
+  | joined_early(joined: Date, itinerary_from: Date)
+
+// `position` is the performer's place in the cast, and `record` is all of their days.
+pub fn find(tour: Tour, position: Size, record: [Day], period: Span) -> List<Query> {
+  performer = tour.cast.performers[position]
+  check_pay(tour.payments[position], record, period) + check_record(performer, record[0].date, tour)
+}
 
 // `payments` and `record` are all that the performer has, since a slip that's paid after `period`
 // may cover days inside it.
-pub fn find(payments: [Payment], record: [Day], period: Span) -> List<Query> {
+fn check_pay(payments: [Payment], record: [Day], period: Span) -> List<Query> {
   var queries = List<Query>()
   for at, payment in payments {
     if not period.has(payment.paid) { continue }
@@ -64,4 +77,20 @@ fn salaried_periods(payments: [Payment]) -> List<Span> {
 
   kept.retain((_, amount) => amount > 0)
   kept.keys()
+}
+
+// Limits are checked over the whole record, so these don't depend on the reported period.
+fn check_record(performer: Performer, recorded_from: Date, tour: Tour) -> List<Query> {
+  var queries = List<Query>()
+  for limit in tour.limits {
+    if limit.is_undercounted(performer, recorded_from) {
+      queries.push(:undercounted(limit, recorded_from))
+    }
+  }
+
+  if performer.joined is some(joined) and joined < tour.itinerary.span.first {
+    queries.push(:joined_early(joined, tour.itinerary.span.first))
+  }
+
+  queries
 }

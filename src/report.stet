@@ -22,8 +22,13 @@ fn page(statement: Statement) -> Text {
     "Days: {describe_days(statement)}",
     "Pay received: {figure(statement.payments.sum(payment => payment.amount))}",
   ])
-  all_clear = if statement.notices.is_empty() { "No day limit is near.\n" } else { "" }
-  "{heading}\n{places_table(statement)}\n{all_clear}{paragraph(remarks(statement))}"
+  "{heading}\n{places_table(statement)}\n{all_clear(statement)}{paragraph(remarks(statement))}"
+}
+
+fn all_clear(statement: Statement) -> Text {
+  if not statement.notices.is_empty() { return "" }
+  if not statement.has_limits { return "No day limit applies.\n" }
+  "No day limit is near on the recorded days, {statement.recorded}.\n"
 }
 
 // What a reader of the figures mustn't miss, one sentence or two for each.
@@ -108,5 +113,9 @@ fn describe_query(query: Query) -> Text {
       "{source} has a fee in {venue}, but that day isn't counted there."
     :repeated(source, first) => "{source} repeats line {first.line}. Both are counted."
     :unpaid_duty(count, between) => "no salary covers {count.with_noun("duty day")} ({between})."
+    :undercounted(limit, recorded_from) =>
+      "{limit.name} may be undercounted, as days before {recorded_from} aren't recorded."
+    :joined_early(joined, itinerary_from) =>
+      "joined on {joined}, but the itinerary begins on {itinerary_from}."
   }
 }

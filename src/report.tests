@@ -112,7 +112,7 @@ test "the heading counts every kind of day" {
 test "a year with nothing in it still has a statement" {
   text = page(Files {}.statement(calendar_year(2020)))
   expect text.contains("Period: 2020-01-01 to 2020-12-31\nDays: none\nPay received: 0.00\n")
-  expect text.ends_with("No day limit is near.\n")
+  expect text.ends_with("No day limit applies.\n")
 }
 
 test "a name can't send commands to the terminal" {

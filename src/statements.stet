@@ -17,6 +17,8 @@ pub data Statement {
   ledger: Ledger,
   cities: List<Line>,
   jurisdictions: List<Line>,
+  recorded: Span,    // the dates on which limits were checked, whatever the period
+  has_limits: Bool,  // whether any limit applies to the performer
   notices: List<Notice>,
   queries: List<Query>,
 }
@@ -105,7 +107,9 @@ pub fn prepare(tour: Tour, position: Size, period: Span) -> Statement {
     ledger,
     cities: ledger.lines(:city, tour.rules),
     jurisdictions: ledger.lines(:jurisdiction, tour.rules),
+    recorded: Span { first: record[0].date, last: record[record.size - 1].date },
+    has_limits: tour.limits.any(limit => limit.binds(performer.home)),
     notices: limits.notices(tour.limits, record, performer.home),
-    queries: queries.find(tour.payments[position], record, period),
+    queries: queries.find(tour, position, record, period),
   }
 }
