@@ -340,3 +340,72 @@ test "a limit isn't undercounted if the record just holds the first day's window
       """)
   })
 }
+
+test "a salary's unlisted days are counted from joining to leaving" with scenarios {
+  files = Files {
+    ..montreal_week,
+    cast: """
+      Ada,New York,US-NY,2027-02-25,
+      Bo,New York,US-NY,2027-03-01,2027-03-06
+      Cy,New York,US-NY,2027-03-01,
+      """,
+    payslips: """
+      Ada,2027-03-11,salary,2027-02-22,2027-03-07,2400.00,,
+      Bo,2027-03-11,salary,2027-02-22,2027-03-07,2400.00,,
+      Cy,2027-03-11,salary,2027-02-22,2027-03-07,2400.00,,
+      Ada,2027-03-18,salary,2027-03-08,2027-03-14,500.00,,
+      """,
+  }
+
+  fortnight_rows = """
+    CA-QC             5     5  2,000.00  0.00  2,000.00            6      396.00
+      Montréal        5     5  2,000.00  0.00  2,000.00            6      396.00
+    US-NY             2     1    400.00  0.00    400.00            0        0.00
+      New York        2     1    400.00  0.00    400.00            0        0.00
+    Total             6     6  2,400.00  0.00  2,400.00            6      396.00
+    """
+  with_tour(files, () => {
+    expect run_command("tour") == printed("""
+      {week_heading("Ada", pay: "2,900.00")}
+      CA-QC             5     5  2,000.00  0.00  2,000.00            6      396.00
+        Montréal        5     5  2,000.00  0.00  2,000.00            6      396.00
+      US-NY             2     1    900.00  0.00    900.00            0        0.00
+        New York        2     1    900.00  0.00    900.00            0        0.00
+      Total             6     6  2,900.00  0.00  2,900.00            6      396.00
+
+      No day limit applies.
+      Check: payslips.csv, line 5 covers no duty day, so its salary is placed at home.
+      Check: joined on 2027-02-25, but the itinerary begins on 2027-03-01.
+      Check: payslips.csv, line 2 covers 5 days that the itinerary doesn't list.
+
+
+      {week_heading("Bo", pay: "2,400.00")}
+      {fortnight_rows}
+
+      No day limit applies.
+
+
+      {week_heading("Cy", pay: "2,400.00")}
+      {fortnight_rows}
+
+      No day limit applies.
+      Check: payslips.csv, line 4 covers 1 day that the itinerary doesn't list.
+      """)
+  })
+}
+
+test "an export keeps a long salary's figures, and warns of its unlisted days" with scenarios {
+  payslips = "Ada,2027-03-31,salary,2027-03-01,2027-03-31,6000.00,,"
+  with_tour(Files { ..montreal_week, payslips }, () => {
+    expect run_command("tour --csv pay") == CommandResult {
+      exit_code: 0,
+      stdout: """
+        \u{feff}performer,line,paid,kind,from,to,city,jurisdiction,duty_days,amount
+        Ada,2,2027-03-31,salary,2027-03-01,2027-03-31,Montréal,CA-QC,5,5000.00
+        Ada,2,2027-03-31,salary,2027-03-01,2027-03-31,New York,US-NY,1,1000.00
+
+        """,
+      stderr: "Ada: Check: payslips.csv, line 2 covers 25 days that the itinerary doesn't list.\n",
+    }
+  })
+}

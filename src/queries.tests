@@ -105,3 +105,8 @@ test "a window that's longer than the calendar is undercounted" {
   expect report.remarks(Files { limits, payslips: whole_tour }.statement())
     == ["Check: Life may be undercounted, as days before 2026-12-26 aren't recorded."]
 }
+
+test "a salary for all of time has all but the tour's eleven days unlisted" {
+  expect asked("Ann,2027-01-07,salary,0000-01-01,9999-12-31,9000,,")
+    == ["Check: payslips.csv, line 2 covers 3,652,414 days that the itinerary doesn't list."]
+}
