@@ -169,6 +169,13 @@ fn expected_checks(expected: Expected) -> List<Text> {
     checks.push("joined on {on(at)}, but the itinerary begins on {on(0)}.")
   }
 
+  for number, slip in model.member.slips {
+    count = model.unlisted_days(slip)
+    if count == 0 or not expected.has(slip.paid) { continue }
+    source = "payslips.csv, line {expected.first_line + number}"
+    checks.push("{source} covers {count.with_noun("day")} that the itinerary doesn't list.")
+  }
+
   checks.map(check => "Check: {check}")
 }
 

@@ -160,3 +160,16 @@ pub fn Model.is_undercounted(self, cap: Cap) -> Bool {
     and cap.counting != :duty
     and offsets(@joined + 1 - cap.window(), @joined).any(at => not record.has(at))
 }
+
+// The days of a salary on which the performer was in the company, for all that the cast list says,
+// but that the itinerary doesn't have. A fee has none, and nor does a salary with no duty day.
+pub fn Model.unlisted_days(self, slip: Slip) -> Int {
+  period = offsets(slip.from, slip.from + slip.extra_days)
+  if slip.fee_at is not none or not period.any(at => @works(at)) { return 0 }
+
+  period.count(at => {
+    is_too_early = @member.joins is some(joins) and at < joins
+    is_too_late = @member.extra_days is some(days) and at > @joined + days
+    not (0 <= at < @calendar.size or is_too_early or is_too_late)
+  })
+}

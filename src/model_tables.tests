@@ -28,7 +28,7 @@ pub fn Expected.rows(self, table: Table) -> List<Text> {
   }
 }
 
-fn Expected.has(self, at: Int) -> Bool { @period.first <= on(at) <= @period.last }
+pub fn Expected.has(self, at: Int) -> Bool { @period.first <= on(at) <= @period.last }
 
 pub fn Expected.days(self) -> List<Int> { @model.record().filter(at => @has(at)) }
 

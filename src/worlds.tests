@@ -31,7 +31,7 @@ pub data Leg { activity: Activity, days: Few, town: Town, travels_home: Bool }
 // An absence, which begins `gap` days after the one before it.
 pub data Away { gap: Offset, days: Few, reason: Reason, town: Town? }
 
-pub data Slip { from: Offset, extra_days: Offset, paid: Offset, cents: i32, fee_at: Town? }
+pub data Slip { from: SignedOffset, extra_days: Offset, paid: Offset, cents: i32, fee_at: Town? }
 
 pub data Member {
   home: Town,
