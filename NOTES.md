@@ -3,7 +3,6 @@
 ## Open questions
 SPEC.md is silent on these. Each has the answer that the program gives today.
 
-- **What if a salary's period runs past the itinerary or the engagement?** It's shared in full among the duty days that are known, with no remark. If a tour opens abroad on 30 December, all of December's salary goes there. It could get a `Check:` line, or be refused.
 - **Should a city that's spelled two ways be pointed out?** It isn't. Rates for "Orleans" are never used in "Orléans", and someone from "New York City" gets allowances in "New York". Accents could be ignored, or unused city rates listed.
 
 ## Rules that must always hold

@@ -35,6 +35,7 @@ The last of those prints:
   - salary with no duty days, a fee in a place where the performer wasn't, a repeated pay line, or duty days with no salary
   - whatever the period, a limit that counts their days at home, if its window on the first day of their engagement begins before their record
   - whatever the period, a `joined` that's before the itinerary begins
+  - a salary that has a duty day, but also covers dates that the itinerary doesn't list, other than any before `joined` or after `left`. It's still shared in full among the duty days that are listed
 - The exit code is 0 even if a limit is broken. It's 1 for a mistake in a file, which is named with its line, 2 for a wrong option or a file that can't be read, and 3 if output was lost.
 
 ## The files

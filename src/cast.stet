@@ -17,6 +17,7 @@ pub data Performer {
   name: Text,
   home: Place,
   joined: Date?,
+  left: Date?,
   engagement: Span,  // the part of the itinerary for which they are in the company
   absences: List<Absence> = [],
 }
@@ -75,7 +76,8 @@ fn Cast.add_performer(edit self, row: Row<PerformerRow>, tour: Span, edit rules:
 
   home = rules.place(cells.home_city, cells.home_jurisdiction, source)
   @positions[names.key(name)] = @performers.size
-  @performers.push(Performer { name, home, joined: cells.joined, engagement: Span { first, last } })
+  engagement = Span { first, last }
+  @performers.push(Performer { name, home, joined: cells.joined, left: cells.left, engagement })
 }
 
 pub fn Cast.read_absences(edit self, text: Str, edit rules: Rules) {

@@ -18,11 +18,17 @@ pub type Query =
   | unpaid_duty(count: Int, between: Span)
   | undercounted(Limit, recorded_from: Date)
   | joined_early(joined: Date, itinerary_from: Date)
+  | unlisted_days(Source, count: Int)
 
 // `position` is the performer's place in the cast, and `record` is all of their days.
 pub fn find(tour: Tour, position: Size, record: [Day], period: Span) -> List<Query> {
   performer = tour.cast.performers[position]
-  check_pay(tour.payments[position], record, period) + check_record(performer, record[0].date, tour)
+  payments = tour.payments[position]
+  check_pay(payments, record, period)
+    + check_record(performer, record[0].date, tour)
+    + payments
+      .filter(payment => period.has(payment.paid))
+      .filter_map(payment => check_listed(payment, performer, record, tour.itinerary.span))
 }
 
 // `payments` and `record` are all that the performer has, since a slip that's paid after `period`
@@ -52,16 +58,17 @@ fn check_pay(payments: [Payment], record: [Day], period: Span) -> List<Query> {
 
 fn check_work(payment: Payment, record: [Day]) -> Query? {
   match payment.work {
-    :salary(period) => {
-      has_duty = record.any(day => day.kind.is_duty and period.has(day.date))
-      if has_duty { none } else { :no_duty_days(payment.source) }
-    }
+    :salary(period) => if has_duty(record, period) { none } else { :no_duty_days(payment.source) }
     :fee(date, venue) => {
       was_there =
         record.any(day => day.date == date and day.is_present(:any_part, place => place == venue))
       if was_there { none } else { :fee_elsewhere(payment.source, venue) }
     }
   }
+}
+
+fn has_duty(record: [Day], period: Span) -> Bool {
+  record.any(day => day.kind.is_duty and period.has(day.date))
 }
 
 fn is_repeat(a: Payment, b: Payment) -> Bool {
@@ -94,3 +101,15 @@ fn check_record(performer: Performer, recorded_from: Date, tour: Tour) -> List<Q
 
   queries
 }
+
+// A salary is shared among the duty days that are listed, so any others' pay goes to those too.
+fn check_listed(payment: Payment, performer: Performer, record: [Day], listed: Span) -> Query? {
+  :salary(period) = payment.work else return none
+  first = max(period.first, performer.joined else period.first)
+  last = min(period.last, performer.left else period.last)
+  count = count_dates(first, last) - count_dates(max(first, listed.first), min(last, listed.last))
+  if count > 0 and has_duty(record, period) { :unlisted_days(payment.source, count) } else { none }
+}
+
+// There are none if `last` is before `first`.
+fn count_dates(first: Date, last: Date) -> Int { max(time.days_between(first, last) + 1, 0) }

@@ -117,5 +117,7 @@ fn describe_query(query: Query) -> Text {
       "{limit.name} may be undercounted, as days before {recorded_from} aren't recorded."
     :joined_early(joined, itinerary_from) =>
       "joined on {joined}, but the itinerary begins on {itinerary_from}."
+    :unlisted_days(source, count) =>
+      "{source} covers {count.with_noun("day")} that the itinerary doesn't list."
   }
 }
