@@ -416,3 +416,40 @@ test "an export keeps a long salary's figures, and warns of its unlisted days" w
     }
   })
 }
+
+test "a home and a city's rates are found whatever their accents" with scenarios {
+  files = Files {
+    ..montreal_week,
+    more_rules: "CA-QC,MONTREAL,,,90,67.50",
+    cast: "Ada,New York,US-NY,,\nLuc,Montreal,CA-QC,,",
+    payslips: week_salary("Ada") + week_salary("Luc"),
+    limits: "Québec stay,CA-QC,any_part,90,180,75,visitors",
+  }
+
+  with_tour(files, () => {
+    expect run_command("tour") == printed("""
+      {week_heading("Ada")}
+      {new_yorker_rows.replace("396.00", "495.00")}
+
+      No day limit is near on the recorded days, 2027-03-01 to 2027-03-06.
+
+
+      {week_heading("Luc", home: "Montréal (CA-QC)")}
+      CA-QC             6     6  1,200.00  0.00  1,200.00            0        0.00
+        Montréal        6     6  1,200.00  0.00  1,200.00            0        0.00
+      Total             6     6  1,200.00  0.00  1,200.00            0        0.00
+
+      No day limit applies.
+      """)
+  })
+}
+
+test "two rows of rates that differ only in accents are refused" with scenarios {
+  more_rules = "CA-QC,Montréal,,,90,67.50\nCA-QC,Montreal,,,95,70"
+  with_tour(Files { ..montreal_week, more_rules }, () => {
+    expect run_command("tour") == CommandResult {
+      exit_code: 1,
+      stderr: "tourdays: rules.csv, line 5: an earlier row has rates for the same place and date\n",
+    }
+  })
+}
