@@ -34,6 +34,42 @@ test "an accented capital doesn't split a city in two, or lose its rates" {
   expect rules.rates(place, date("2026-03-01")).daily == 2
 }
 
+test "a city is shown as it was first spelled in its own jurisdiction" {
+  var rules = read(rules_csv)
+  typed = [("León", "NY"), ("Leon", "MA"), ("LEON", "NY"), ("Léon", "MA"), ("LEÓN", "UK")]
+  expect typed.map(((city, jurisdiction)) => rules.place(city, jurisdiction, source).city)
+    == ["León", "Leon", "León", "Leon", "León"]
+}
+
+test "accents are ignored in other alphabets too" {
+  var rules = read(rules_csv)
+  (first, second) =
+    each(("Αθήνα", "ΑΘΗΝΑ"), ("Орёл", "Орел"), ("Ǣrø", "Æro"), ("Đà Nẵng", "Da Nang"))
+  place = rules.place(first, "UK", source)
+  expect rules.place(second, "UK", source) == place
+}
+
+test "other spellings are other cities" {
+  var rules = read(rules_csv)
+  (first, second) = each(
+    ("New York", "NYC"),
+    ("Köln", "Koeln"),
+    ("Ærø", "Aero"),
+    ("St. Louis", "St Louis"),
+    ("O’Fallon", "O'Fallon"),
+    ("Winston–Salem", "Winston-Salem"),
+    ("पुरी", "परी"),
+    ("かが", "かか"),
+  )
+  place = rules.place(first, "UK", source)
+  expect rules.place(second, "UK", source) != place
+}
+
+test "accents count in a jurisdiction's name" {
+  rules = read(rules_csv + "Québec,,,midnight,1,1")
+  expect refusal(() => { _ = rules.jurisdiction_name("Quebec", source) }) != "accepted"
+}
+
 test "a place has to be whole, and in a known jurisdiction" {
   var rules = read(rules_csv)
   expect refusal(() => { _ = rules.place("Paris", "FR", source) })

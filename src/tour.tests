@@ -21,19 +21,43 @@ fn holds_names(heading: Str) -> Bool {
   ["name", "performer", "city", "jurisdiction"].any(word => heading.contains(word))
 }
 
-// Adds something unseen at both ends of each name, and between its words.
-fn pasted(text: Str, edit rng: random.Rng) -> Text {
+// Passes each cell below the header to `retype`, after its column's heading.
+fn retyped(text: Str, retype: fn(Str, Str) -> Text) -> Text {
   var rows = text.lines().map(line => line.split(',').map(cell => "{cell}"))
   headings = copy rows[0]
   for edit row in rows[1..] {
-    for column in 0..row.size {
-      if not holds_names(headings[column]) { continue }
-      extra = Unseen.all[rng.below(Unseen.all.size)].characters
-      row[column] = "\"{extra}{row[column].replace(" ", " {extra}")}{extra}\""
-    }
+    for column in 0..row.size { row[column] = retype(headings[column], row[column]) }
   }
 
   rows.map(row => row.join(",")).join("\n")
+}
+
+// Adds something unseen at both ends of each name, and between its words.
+fn pasted(text: Str, edit rng: random.Rng) -> Text {
+  retyped(text, (heading, cell) => {
+    if not holds_names(heading) { return cell }
+    extra = Unseen.all[rng.below(Unseen.all.size)].characters
+    "\"{extra}{cell.replace(" ", " {extra}")}{extra}\""
+  })
+}
+
+// Each list begins with a plain letter of the generated cities' names.
+const accented_letters: List<List<Text>> = [
+  ["a", "à", "Å", "ą", "ẵ", "a\u{301}"],
+  ["H", "Ħ", "ḥ"],
+  ["i", "í", "İ", "ı", "ï"],
+  ["l", "ł", "Ľ"],
+  ["o", "ô", "Ø", "ő", "ộ", "o\u{323}\u{302}"],
+  ["t", "ț", "ţ"],
+]
+
+fn accented(text: Str, edit rng: random.Rng) -> Text {
+  retyped(text, (heading, cell) => {
+    if not heading.contains("city") { return cell }
+    var name = copy cell
+    for forms in accented_letters { name = name.replace(forms[0], forms[rng.below(forms.size)]) }
+    name
+  })
 }
 
 fn outcome(input: Tour, position: Size) -> (List<(Int, Figures)>, List<Int>) {
@@ -51,6 +75,23 @@ test "what can't be seen in a name changes no figure" (world: World, seed: u32) 
   input = read(name => pasted(files[name].replace("Port", "Old Port"), edit rng))
   for position in 0..world.cast.size {
     expect outcome(input, position) == outcome(world.files().tour(), position)
+  }
+}
+
+test "a city's accents change no figure, in whichever files they're typed" (
+  world: World,
+  seed: u32,
+) {
+  files = world.files().by_name()
+  var rng = random.new(seed)
+  input = read(name => accented(files[name], edit rng))
+  for position in 0..world.cast.size {
+    (lines, peaks) = outcome(input, position)
+    (plain_lines, plain_peaks) = outcome(world.files().tour(), position)
+
+    // An accent may move a city in the alphabet.
+    expect lines.map(line => "{line}").sorted() == plain_lines.map(line => "{line}").sorted()
+    expect peaks == plain_peaks
   }
 }
 
