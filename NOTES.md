@@ -3,7 +3,7 @@
 ## Open questions
 SPEC.md is silent on these. Each has the answer that the program gives today.
 
-- **Should a city that's spelled two ways be pointed out?** It isn't. Rates for "Orleans" are never used in "Orléans", and someone from "New York City" gets allowances in "New York". Accents could be ignored, or unused city rates listed.
+- **Should a city that's spelled two ways be pointed out?** It isn't. Rates for "NYC" are never used in "New York". Unused city rates could be listed.
 
 ## Rules that must always hold
 1. My earnings by place add up to the pay that I received, to the cent.
@@ -13,6 +13,7 @@ SPEC.md is silent on these. Each has the answer that the program gives today.
 5. No day earns me more than one allowance.
 6. If any window takes me near a day limit or over it, I'm told, even if the window spans the new year. I'm given the date of each breach.
 7. An all-clear always tells me which dates it covers, and I'm warned if unrecorded days at home could count toward a limit when I join.
+8. Adding or dropping a city's accents never changes a figure.
 
 ## Other rules
 - A day has a start and an end, and places passed through aren't counted. Its duty counts where it ends. So does a fee that names no place, even on a rest day that began elsewhere. For a matinee followed by a night journey, list the travel on the next day.
@@ -21,7 +22,8 @@ SPEC.md is silent on these. Each has the answer that the program gives today.
 - A performer's engagement is the part of the itinerary from `joined` to `left`. So for someone who joined before the itinerary begins, the window that may be undercounted is the one that ends on the itinerary's first date.
 - A performer's record begins at home. If its last night is away, one more day is added for the journey back, which counts only as presence.
 - An absence in a layoff, or outside the engagement, changes only where the performer is. Days between it and the engagement are spent at home.
-- Names are matched whatever their case, the kind or amount of space around their words, and any invisible characters. One with nothing visible is blank. They're shown as they were first spelled. Accents count.
+- Names are matched whatever their case, the kind or amount of space around their words, and any invisible characters. One with nothing visible is blank. They're shown as they were first spelled.
+- A city's accents include strokes, so Łódź is Lodz and Tromsø is Tromso. Letters that are written out, as in Koeln for Köln or Aero for Ærø, and other punctuation make another spelling.
 - Travelling from leave to rejoin the company earns an allowance.
 - A salary's odd cents go to the cities with the largest remainders, and in a tie to the one that was worked first.
 - A limit gives one notice for each unbroken run of dates at or above its warning level. If the performer comes back within the limit and breaks it again in that run, a new notice begins on that date. The window that it names is the first of the fullest, and never starts before the record does.

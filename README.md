@@ -41,6 +41,8 @@ The last of those prints:
 ## The files
 The folder holds six CSV files in UTF-8. Start from those in example/. Each needs all of its columns, in any order, and other columns are ignored, though no two may share a heading. Dates are written 2026-12-31, and `from` and `to` are both included. Amounts are written 1234.50, up to ten billion, all in one currency.
 
+In all of the files, a jurisdiction's cities match whatever their case or accents, so Montreal is Montréal. Accents count in other names. Any other spelling is a different city: NYC isn't New York. **Spell a home as the itinerary does,** or the performer gets allowances there, with no warning.
+
 **itinerary.csv** has `from, to, activity, city, jurisdiction`, and lists every date of the tour once. A blank `to` means one day. The place is *where each day ends*, so a travel row names its destination, or is blank if everyone goes home. A layoff has no place, and is spent at home. List future dates too, to hear of a limit in advance. Keep last year's, since windows and pay slips reach back into them.
 
 | Kind of day | Duty day | Allowance |

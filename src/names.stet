@@ -1,4 +1,5 @@
 // Matches the names that people type or paste, ignoring what they can't see in a spreadsheet.
+import text_search
 import unicode
 
 // Two names have the same key if they differ only in case, in the kind or amount of space around
@@ -12,8 +13,28 @@ pub fn key(name: Str) -> Text {
   unicode.name_key(unicode.words(visible).join(" "))
 }
 
+// Like `key`, but accents are ignored too, including the strokes of letters such as ø and ł.
+pub fn city_key(name: Str) -> Text {
+  accented = key(name)
+  if accented.is_ascii() { return accented }
+
+  var plain = ""
+  for character in unicode.nfd(accented).chars {
+    // Folding also rewrites punctuation and turns æ into ae, and those are other spellings.
+    folded = text_search.fold("{character}")
+    if folded.char_count() <= 1 and folded.chars.all(each => unicode.is_letter(each)) {
+      plain.add(folded)
+    } else {
+      plain.push_char(character)
+    }
+  }
+
+  plain
+}
+
 pub fn is_blank(name: Str) -> Bool { key(name).is_empty() }
 
 expect key(" New\u{a0}\u{a0}YORK\u{200b}\n") == "new york"
 expect key("Montréal") != key("Montreal")
 expect key("New Castle") != key("Newcastle")
+expect city_key(" ŁÓDŹ\u{200b}") == "lodz"

@@ -22,6 +22,9 @@ pub type Rules {
   // These two give the first spelling of each name, by its `names.key`.
   jurisdiction_names: Map<Text, Text> = Map(),
   city_names: Map<Text, Text> = Map(),
+  // Each place, by its jurisdiction and its `names.city_key`. León and Leon are one city only if
+  // they're in the same jurisdiction.
+  places: Map<(Text, Text), Place> = Map(),
 }
 
 data RuleRow is csv.Csv {
@@ -34,7 +37,7 @@ data RuleRow is csv.Csv {
 }
 
 fn RuleRow.city_key(self) -> Text? {
-  if names.is_blank(@city) { none } else { names.key(@city) }
+  if names.is_blank(@city) { none } else { names.city_key(@city) }
 }
 
 fn RuleRow.is_standard(self) -> Bool { @city_key() is none and @from is none }
@@ -97,7 +100,8 @@ pub fn Rules.place(edit self, city: Str, jurisdiction: Str, source: Source) -> P
   }
 
   name = @jurisdiction_name(jurisdiction, source)
-  Place { jurisdiction: name, city: @city_names.get_or_insert(names.key(city), city) }
+  place = Place { jurisdiction: name, city: @city_names.get_or_insert(names.key(city), city) }
+  @places.get_or_insert((name, names.city_key(city)), place)
 }
 
 // Returns none if both cells are blank.
@@ -119,7 +123,7 @@ pub fn Rules.counting(self, jurisdiction: Str) -> Counting {
 // A city's own rates beat its jurisdiction's, and then the latest that have begun apply.
 pub fn Rules.rates(self, place: Place, date: Date) -> Rates {
   jurisdiction = @jurisdictions[place.jurisdiction]
-  jurisdiction.latest_rates(names.key(place.city), date)
+  jurisdiction.latest_rates(names.city_key(place.city), date)
     else jurisdiction.latest_rates(none, date)
     else jurisdiction.standard
 }
