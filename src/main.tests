@@ -453,3 +453,42 @@ test "two rows of rates that differ only in accents are refused" with scenarios 
     }
   })
 }
+
+test "rates for a city that's never visited are pointed out to whoever may have lost them"
+    with scenarios {
+  files = Files {
+    rules: """
+      jurisdiction,city,from,counting,daily_allowance,travel_allowance
+      US-NY,,,any_part,68,51
+      US-NY,NYC,,,92,69
+      US-NY,nyc,2027-03-04,,96,72
+      CA-QC,,,midnight,72,54
+      CA-QC,Laval,,,80,60
+      """,
+    itinerary: montreal_week.itinerary.replace("Montréal,CA-QC", "New York,US-NY"),
+    cast: "Ada,New York,US-NY,,\nLuc,Montréal,CA-QC,,",
+    payslips: week_salary("Ada") + week_salary("Luc"),
+  }
+
+  with_tour(files, () => {
+    expect run_command("tour") == printed("""
+      {week_heading("Ada")}
+      US-NY             6     6  1,200.00  0.00  1,200.00            0        0.00
+        New York        6     6  1,200.00  0.00  1,200.00            0        0.00
+      Total             6     6  1,200.00  0.00  1,200.00            0        0.00
+
+      No day limit applies.
+
+
+      {week_heading("Luc", home: "Montréal (CA-QC)")}
+      CA-QC             1     1    200.00  0.00    200.00            0        0.00
+        Montréal        1     1    200.00  0.00    200.00            0        0.00
+      US-NY             6     5  1,000.00  0.00  1,000.00            6      374.00
+        New York        6     5  1,000.00  0.00  1,000.00            6      374.00
+      Total             6     6  1,200.00  0.00  1,200.00            6      374.00
+
+      No day limit applies.
+      Check: rules.csv, line 3 has rates for NYC (US-NY), which isn't on the itinerary.
+      """)
+  })
+}

@@ -110,3 +110,28 @@ test "a salary for all of time has all but the tour's eleven days unlisted" {
   expect asked("Ann,2027-01-07,salary,0000-01-01,9999-12-31,9000,,")
     == ["Check: payslips.csv, line 2 covers 3,652,414 days that the itinerary doesn't list."]
 }
+
+test "unused rates are listed in their file's order, with their first row's spelling" {
+  more_rules = """
+    uk,Londres,2027-06-01,,1,1
+    MA,Cámbridge,,,1,1
+    UK,Boston,,,1,1
+    MA,Cambridge,2027-06-01,,1,1
+    MA,,2027-06-01,,1,1
+    """
+  expect report.remarks(Files { more_rules, payslips: whole_tour }.statement()) == [
+    "Check: rules.csv, line 5 has rates for Londres (UK), which isn't on the itinerary.",
+    "Check: rules.csv, line 6 has rates for Cámbridge (MA), which isn't on the itinerary.",
+    "Check: rules.csv, line 7 has rates for Boston (UK), which isn't on the itinerary.",
+  ]
+}
+
+test "rates aren't unused just because the itinerary has other accents" {
+  files = Files {
+    more_rules: "MA,Bóston,,,1,1",
+    absences: "Ann,2026-12-29,,sick,Salem,MA",
+    payslips: whole_tour,
+  }
+
+  expect report.remarks(files.statement()) == []
+}
