@@ -168,7 +168,7 @@ pub fn Model.unlisted_days(self, slip: Slip) -> Int {
   if slip.fee_at is not none or not period.any(at => @works(at)) { return 0 }
 
   period.count(at => {
-    is_too_early = @member.joins is some(joins) and at < joins
+    is_too_early = @member.joins is some(joins) and at < min(joins, @joined)
     is_too_late = @member.extra_days is some(days) and at > @joined + days
     not (0 <= at < @calendar.size or is_too_early or is_too_late)
   })
