@@ -176,7 +176,21 @@ fn expected_checks(expected: Expected) -> List<Text> {
     checks.push("{source} covers {count.with_noun("day")} that the itinerary doesn't list.")
   }
 
-  checks.map(check => "Check: {check}")
+  (checks + expected_unused_rates(expected)).map(check => "Check: {check}")
+}
+
+fn expected_unused_rates(expected: Expected) -> List<Text> {
+  world = expected.model.world
+  rows = world.city_rows()
+  paid_in = expected.days().filter_map(at => expected.model.allowance(at)?.town)
+  unrated = paid_in.filter(town => not rows.any(row => row.1 == town.region and row.2 == town.city))
+  visited = world.legs.filter_map(leg => leg.bed())
+  rows.filter_map(((line, region, city)) => {
+    if rows.any(row => row.0 < line and row.1 == region and row.2 == city) { return none }
+    if visited.any(town => town.region == region and town.city == city) { return none }
+    if not unrated.any(town => town.region == region) { return none }
+    "rules.csv, line {line} has rates for {city} ({region.name}), which isn't on the itinerary."
+  })
 }
 
 fn expected_warnings(expected: Expected) -> List<Text> {

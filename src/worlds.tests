@@ -51,11 +51,16 @@ pub data Cap {
   applies_to: Audience,
 }
 
+// Rates for the city that has `namesake`'s name in `region`, where there may be no such town. They
+// begin years after the tour, so they change no figure.
+pub data LaterRates { region: Region, namesake: Town }
+
 pub data World {
   countings: [Counting; 3],  // one for each Region
   legs: List<Leg>,
   cast: List<Member>,
   caps: List<Cap>,
+  later_rates: List<LaterRates>,
 } where 1 <= legs.size <= 40, 1 <= cast.size <= 4
 
 pub type Period = whole_tour | this_year | next_year | dates(from: Offset, extra_days: Offset)
@@ -110,6 +115,13 @@ pub fn cells(town: Town?) -> Text {
   town.map(known => "{known.city},{known.region.name}") else ","
 }
 
+// The line, region and city of each row of rules.csv that names a city.
+pub fn World.city_rows(self) -> List<(Int, Region, Text)> {
+  var rows: List<(Int, Region, Text)> = [(6, :east, "Port")]
+  for number, later in @later_rates { rows.push((10 + number, later.region, later.namesake.city)) }
+  rows
+}
+
 // The performers are named P0, P1 and so on, and the limits L0, L1 and so on.
 pub fn World.files(self) -> Files {
   var files = Files { itinerary: "", cast: "" }
@@ -120,6 +132,9 @@ pub fn World.files(self) -> Files {
     north,,,{@countings[1].name},70,50
     south,,,{@countings[2].name},100,75
     """
+  for number, later in @later_rates {
+    files.more_rules += "\n{later.region.name},{later.namesake.city},{on(1000 + number)},,1,1"
+  }
 
   // The latest leg is listed first, since rows may be in any order.
   var start = 0
