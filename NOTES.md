@@ -1,9 +1,7 @@
 # Notes
 
 ## Open questions
-SPEC.md is silent on these. Each has the answer that the program gives today.
-
-- **Should a city that's spelled two ways be pointed out?** It isn't. Rates for "NYC" are never used in "New York". Unused city rates could be listed.
+None.
 
 ## Rules that must always hold
 1. My earnings by place add up to the pay that I received, to the cent.
@@ -24,6 +22,7 @@ SPEC.md is silent on these. Each has the answer that the program gives today.
 - An absence in a layoff, or outside the engagement, changes only where the performer is. Days between it and the engagement are spent at home.
 - Names are matched whatever their case, the kind or amount of space around their words, and any invisible characters. One with nothing visible is blank. They're shown as they were first spelled.
 - A city's accents include strokes, so Łódź is Lodz and Tromsø is Tromso. Letters that are written out, as in Koeln for Köln or Aero for Ærø, and other punctuation make another spelling.
+- In the check for unused rates, a city has a row of its own even if that row's rates haven't begun, and an allowance of 0.00 counts as one.
 - Travelling from leave to rejoin the company earns an allowance.
 - A salary's odd cents go to the cities with the largest remainders, and in a tie to the one that was worked first.
 - A limit gives one notice for each unbroken run of dates at or above its warning level. If the performer comes back within the limit and breaks it again in that run, a new notice begins on that date. The window that it names is the first of the fullest, and never starts before the record does.

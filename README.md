@@ -36,6 +36,7 @@ The last of those prints:
   - whatever the period, a limit that counts their days at home, if its window on the first day of their engagement begins before their record
   - whatever the period, a `joined` that's before the itinerary begins
   - a salary that has a duty day, but also covers dates that the itinerary doesn't list, other than any before `joined` or after `left`. It's still shared in full among the duty days that are listed
+  - rates for a city that the itinerary never names, if they get an allowance in a city of that jurisdiction that has no row of its own, since the two may be one city
 - The exit code is 0 even if a limit is broken. It's 1 for a mistake in a file, which is named with its line, 2 for a wrong option or a file that can't be read, and 3 if output was lost.
 
 ## The files

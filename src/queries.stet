@@ -1,12 +1,14 @@
 // Finds what an accountant should ask about: pay that's allowed, but may well be a slip of the pen,
 // and answers that rest on something that the files leave out.
 import time { Date }
+import ./allowances { Allowance }
 import ./cast { Performer }
 import ./days { Day }
 import ./limits { Limit }
 import ./money { Money }
 import ./payslips { Payment }
 import ./places { Place }
+import ./rules { RatedCity }
 import ./sheets { Source }
 import ./spans { Span }
 import ./tour { Tour }
@@ -19,9 +21,17 @@ pub type Query =
   | undercounted(Limit, recorded_from: Date)
   | joined_early(joined: Date, itinerary_from: Date)
   | unlisted_days(Source, count: Int)
+  | unused_rates(RatedCity)
 
-// `position` is the performer's place in the cast, and `record` is all of their days.
-pub fn find(tour: Tour, position: Size, record: [Day], period: Span) -> List<Query> {
+// `position` is the performer's place in the cast, `record` is all of their days, and `allowed` is
+// their allowances in `period`.
+pub fn find(
+  tour: Tour,
+  position: Size,
+  record: [Day],
+  allowed: [Allowance],
+  period: Span,
+) -> List<Query> {
   performer = tour.cast.performers[position]
   payments = tour.payments[position]
   check_pay(payments, record, period)
@@ -29,6 +39,7 @@ pub fn find(tour: Tour, position: Size, record: [Day], period: Span) -> List<Que
     + payments
       .filter(payment => period.has(payment.paid))
       .filter_map(payment => check_listed(payment, performer, record, tour.itinerary.span))
+    + check_rates(allowed, tour)
 }
 
 // `payments` and `record` are all that the performer has, since a slip that's paid after `period`
@@ -113,3 +124,12 @@ fn check_listed(payment: Payment, performer: Performer, record: [Day], listed: S
 
 // There are none if `last` is before `first`.
 fn count_dates(first: Date, last: Date) -> Int { max(time.days_between(first, last) + 1, 0) }
+
+// Rates for a city that the tour never visits may have been meant for one that has none.
+fn check_rates(allowed: [Allowance], tour: Tour) -> List<Query> {
+  paid_in = Set.of(allowed.map(allowance => allowance.place))
+  unrated = paid_in.filter(place => not tour.rules.has_city_rates(place))
+  tour.rules.rated_cities_except(tour.itinerary.places())
+    .filter(rated => unrated.any(place => place.jurisdiction == rated.jurisdiction))
+    .map(rated => Query.unused_rates(rated))
+}

@@ -5,6 +5,7 @@ import ./days { Kind }
 import ./limits { Notice }
 import ./money { Money }
 import ./queries { Query }
+import ./rules { RatedCity }
 import ./spans { Span, all_time }
 import ./statements { Statement }
 import ./totals { Figures }
@@ -119,5 +120,7 @@ fn describe_query(query: Query) -> Text {
       "joined on {joined}, but the itinerary begins on {itinerary_from}."
     :unlisted_days(source, count) =>
       "{source} covers {count.with_noun("day")} that the itinerary doesn't list."
+    :unused_rates(RatedCity { source, jurisdiction, city }) =>
+      "{source} has rates for {city} ({jurisdiction}), which isn't on the itinerary."
   }
 }

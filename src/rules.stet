@@ -17,14 +17,23 @@ data SpecialRates { city_key: Text?, from: Date?, rates: Rates }
 
 data Jurisdiction { counting: Counting, standard: Rates, specials: List<SpecialRates> = [] }
 
+// The first row that gives a city its own rates, and that row's spelling of it.
+pub data RatedCity { source: Source, jurisdiction: Text, city: Text }
+
 pub type Rules {
   jurisdictions: Map<Text, Jurisdiction> = Map(),
   // These two give the first spelling of each name, by its `names.key`.
   jurisdiction_names: Map<Text, Text> = Map(),
   city_names: Map<Text, Text> = Map(),
-  // Each place, by its jurisdiction and its `names.city_key`. León and Leon are one city only if
-  // they're in the same jurisdiction.
-  places: Map<(Text, Text), Place> = Map(),
+  places: Map<PlaceKey, Place> = Map(),
+  rated_cities: Map<PlaceKey, RatedCity> = Map(),
+}
+
+// León and Leon are one city only if they're in the same jurisdiction.
+data PlaceKey { jurisdiction: Text, city_key: Text }
+
+fn PlaceKey.new(jurisdiction: Str, city: Str) -> PlaceKey {
+  PlaceKey { jurisdiction, city_key: names.city_key(city) }
 }
 
 data RuleRow is csv.Csv {
@@ -85,6 +94,10 @@ fn Rules.add_special_rates(edit self, row: Row<RuleRow>) {
   }
 
   jurisdiction.specials.push(SpecialRates { city_key, from: cells.from, rates: cells.rates() })
+  if city_key is not none {
+    rated = RatedCity { source, jurisdiction: name, city: cells.city }
+    _ = @rated_cities.get_or_insert(PlaceKey(name, cells.city), rated)
+  }
 }
 
 // Returns the table's own spelling of a jurisdiction.
@@ -101,7 +114,7 @@ pub fn Rules.place(edit self, city: Str, jurisdiction: Str, source: Source) -> P
 
   name = @jurisdiction_name(jurisdiction, source)
   place = Place { jurisdiction: name, city: @city_names.get_or_insert(names.key(city), city) }
-  @places.get_or_insert((name, names.city_key(city)), place)
+  @places.get_or_insert(PlaceKey(name, city), place)
 }
 
 // Returns none if both cells are blank.
@@ -126,6 +139,17 @@ pub fn Rules.rates(self, place: Place, date: Date) -> Rates {
   jurisdiction.latest_rates(names.city_key(place.city), date)
     else jurisdiction.latest_rates(none, date)
     else jurisdiction.standard
+}
+
+// Whether any row names the city, whatever the date on which its rates begin.
+pub fn Rules.has_city_rates(self, place: Place) -> Bool {
+  @rated_cities.has(PlaceKey(place.jurisdiction, place.city))
+}
+
+// The cities that have rates but aren't among `places`, in the order of the file.
+pub fn Rules.rated_cities_except(self, places: Set<Place>) -> List<RatedCity> {
+  excepted = Set.of(places.map(place => PlaceKey(place.jurisdiction, place.city)))
+  @rated_cities.filter_map((key, rated) => if excepted.has(key) { none } else { rated })
 }
 
 fn Jurisdiction.latest_rates(self, city_key: Text?, date: Date) -> Rates? {
