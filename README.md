@@ -78,9 +78,10 @@ The proofs begin once the files have been read, and end at a performer's stateme
 - **An allowance** is paid for each day that earns one, in the right place and at the daily or travel rate as above. No other day gets one, no date gets two, and the home city pays none. Choosing the row of rules.csv that gives those rates is only tested.
 - **Each place** with a day, pay or an allowance has one line, whose figures count all that belongs there and nothing else. Presence follows that jurisdiction's rule, and no day counts twice in one line.
 - **Every limit** that applies to the performer is checked, by its own way of counting, in the window that ends on every date of the record. Days outside the record never count, even at home. Each window that reaches the warning level is in a notice that doesn't understate it, and each time that the performer goes over the limit, a notice gives that date. No notice is for a limit that doesn't apply or a date below the warning level, and its peak and any date of breach are those of real windows. Where one notice ends and the next begins is only tested.
+- **Days that weren't recorded.** A statement holds the first and last date of the whole record, and whether any limit applies. It has a warning for each limit that would count an unrecorded day at home in the window that ends on the engagement's first day. Printing these, and giving that warning for no other limit, are only tested.
 
-Also only tested: reading the files, the options, the `Check:` lines and all of the output. Generated tours, with several performers and limits, are compared with a separate, slow model (src/model.tests): every row of every CSV table, and the totals and notices that the command prints. A script runs a ten-year tour by 60 performers.
+Also only tested: reading the files, matching names and accents, the options, the other `Check:` lines and all of the output. Generated tours, with several performers and limits, are compared with a separate, slow model (src/model.tests): every row of every CSV table, and the totals, notices, all-clears and checks for missing days and unused rates that the command prints. A script runs a ten-year tour by 60 performers.
 
 Checked at run time, and not proved: that sums don't overflow, and that each place's jurisdiction is in the table. Either would stop the program.
 
-NOTES.md has the open questions.
+NOTES.md has the rules that must always hold, and some finer ones.

@@ -68,6 +68,8 @@ pub fn Limit.binds(self, home: Place) -> Bool { @applies_to == :everyone or not 
 
 // Whether days at home from before `recorded_from` would count when the engagement begins.
 pub fn Limit.is_undercounted(self, performer: Performer, recorded_from: Date) -> Bool {
+  claim result == misses_a_day_at_home(self, performer, recorded_from)
+
   days_recorded = time.days_between(recorded_from, performer.engagement.first) + 1
   @binds(performer.home)
     and @covers(performer.home)
@@ -85,7 +87,7 @@ fn Limit.counts(self, day: Day) -> Bool {
 }
 
 // The claims use these in place of `binds` and `counts`, so that a slip in those is caught.
-spec fn applies(limit: Limit, home: Place) -> Bool {
+pub spec fn applies(limit: Limit, home: Place) -> Bool {
   match limit.applies_to {
     :everyone => true
     :visitors => every name in limit.jurisdictions { name != home.jurisdiction }
@@ -101,6 +103,17 @@ spec fn uses_a_day(limit: Limit, day: Day) -> Bool {
     :whole_day => wakes_inside and sleeps_inside
     :duty => sleeps_inside and day.kind is :show | :rehearsal | :travel
   }
+}
+
+// Whether the window that ends on the engagement's first day reaches the day before
+// `recorded_from`, and would count that day if it was spent at home.
+pub spec fn misses_a_day_at_home(limit: Limit, performer: Performer, recorded_from: Date) -> Bool {
+  home = performer.home
+  day_at_home = Day { date: recorded_from, kind: :off_tour, morning: home, night: home }
+  window_start = performer.engagement.first.day_number() + 1 - limit.window_days
+  applies(limit, home)
+    and uses_a_day(limit, day_at_home)
+    and window_start < recorded_from.day_number()
 }
 
 // The days that count toward a limit in the window that ends with `record[last]`.

@@ -23,6 +23,20 @@ pub type Query =
   | unlisted_days(Source, count: Int)
   | unused_rates(RatedCity)
 
+// Whether each limit that misses a day at home is pointed out, with the record's first date.
+pub spec fn tell_of_undercounts(
+  found: [Query],
+  all_limits: [Limit],
+  performer: Performer,
+  recorded_from: Date,
+) -> Bool {
+  every limit in all_limits {
+    if limits.misses_a_day_at_home(limit, performer, recorded_from) {
+      found.has(:undercounted(limit, recorded_from))
+    }
+  }
+}
+
 // `position` is the performer's place in the cast, `record` is all of their days, and `allowed` is
 // their allowances in `period`.
 pub fn find(
@@ -32,6 +46,8 @@ pub fn find(
   allowed: [Allowance],
   period: Span,
 ) -> List<Query> {
+  claim tell_of_undercounts(result, tour.limits, tour.cast.performers[position], record[0].date)
+
   performer = tour.cast.performers[position]
   payments = tour.payments[position]
   check_pay(payments, record, period)
@@ -99,6 +115,8 @@ fn salaried_periods(payments: [Payment]) -> List<Span> {
 
 // Limits are checked over the whole record, so these don't depend on the reported period.
 fn check_record(performer: Performer, recorded_from: Date, tour: Tour) -> List<Query> {
+  claim tell_of_undercounts(result, tour.limits, performer, recorded_from)
+
   var queries = List<Query>()
   for limit in tour.limits {
     if limit.is_undercounted(performer, recorded_from) {

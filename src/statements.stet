@@ -90,6 +90,11 @@ pub fn prepare(tour: Tour, position: Size, period: Span) -> Statement {
   claim limits.miss_nothing(result.notices, tour.limits, all_days, home)
   claim limits.have_no_false_alarm(result.notices, tour.limits, all_days, home)
 
+  // An all-clear has the dates that were checked, and a warning if days at home are missing.
+  claim result.recorded == Span { first: all_days[0].date, last: all_days[all_days.size - 1].date }
+  claim result.has_limits == any limit in tour.limits { limits.applies(limit, home) }
+  claim queries.tell_of_undercounts(result.queries, tour.limits, result.performer, all_days[0].date)
+
   performer = tour.cast.performers[position]
   record = days.classify(performer, tour.itinerary)
   earned = allowances.earned(record, performer.home, tour.rules)
