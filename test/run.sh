@@ -22,6 +22,25 @@ if [ -c /dev/full ]; then
   [ "$code" = 3 ]
 fi
 
+# Prints the statements of the example tour, after one edit to one of its files.
+edited() {
+  cp "$example"/*.csv .
+  sed "$2" "$example/$1" > "$1"
+  "$PROGRAM" .
+}
+
+# An answer that rests on missing days or a misspelled city says so.
+edited limits.csv '2s/.*/New York residence,US-NY,any_part,183,365,160,everyone/' > out
+grep -qx 'No day limit is near on the recorded days, 2026-11-13 to 2027-01-17.' out
+grep -qx "Check: New York residence may be undercounted, as days before 2026-11-13 aren't recorded." out
+
+edited payslips.csv '2s/2026-12-07/2026-11-07/' > out
+grep -qx "Check: payslips.csv, line 2 covers 30 days that the itinerary doesn't list." out
+
+edited rules.csv 's/New York/NYC/' > out
+grep -q '^Total .* 2,400\.00$' out
+grep -qx "Check: rules.csv, line 3 has rates for NYC (US-NY), which isn't on the itinerary." out
+
 # A mistake in any file stops the run before a figure is printed.
 cp "$example"/*.csv .
 echo 'Nobody,2027-01-07,fee,2026-12-31,,1,,' >> payslips.csv
