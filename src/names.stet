@@ -20,16 +20,18 @@ pub fn city_key(name: Str) -> Text {
 
   var plain = ""
   for character in unicode.nfd(accented).chars {
-    // Folding also rewrites punctuation and turns æ into ae, and those are other spellings.
-    folded = text_search.fold("{character}")
-    if folded.char_count() <= 1 and folded.chars.all(each => unicode.is_letter(each)) {
-      plain.add(folded)
-    } else {
-      plain.push_char(character)
-    }
+    if Int(character) < 128 { plain.push_char(character) } else { plain.add(unaccented(character)) }
   }
 
   plain
+}
+
+// Folding also rewrites punctuation and turns æ into ae, but those are other spellings.
+fn unaccented(character: Char) -> Text {
+  folded = text_search.fold("{character}")
+  is_letter_or_nothing =
+    folded.char_count() <= 1 and folded.chars.all(each => unicode.is_letter(each))
+  if is_letter_or_nothing { folded } else { "{character}" }
 }
 
 pub fn is_blank(name: Str) -> Bool { key(name).is_empty() }
