@@ -12,6 +12,9 @@ None.
 6. If any window takes me near a day limit or over it, I'm told, even if the window spans the new year. I'm given the date of each breach.
 7. An all-clear always tells me which dates it covers, and I'm warned if unrecorded days at home could count toward a limit when I join.
 8. Adding or dropping a city's accents never changes a figure.
+9. My allowances paid and my tax withheld, by place, each add up to my slips to the cent.
+10. No day's allowance is covered twice, however lines overlap. Allowances paid, covered, excess and tax withheld for consecutive periods add up to those for the whole.
+11. Allowance and tax lines never change my pay received, my first table or any CSV table but `settlement`, apart from line numbers and first spellings.
 
 ## Other rules
 - A day has a start and an end, and places passed through aren't counted. Its duty counts where it ends. So does a fee that names no place, even on a rest day that began elsewhere. For a matinee followed by a night journey, list the travel on the next day.
@@ -25,6 +28,10 @@ None.
 - In the check for unused rates, a city has a row of its own even if that row's rates haven't begun, and an allowance of 0.00 counts as one.
 - Travelling from leave to rejoin the company earns an allowance.
 - A salary's odd cents go to the cities with the largest remainders, and in a tie to the one that was worked first.
+- An allowance line's odd cents go to the cities with the largest remainders, and in a tie to the one whose allowance came first in its dates, even if that allowance was 0.00. A negative line mirrors a positive one.
+- Dates whose allowances are all 0.00 earned nothing, so an allowance line for them is placed at home, and pointed out.
+- A line repeats an earlier one if its kind, dates, amount and any place are the same. A blank `to` is the same as one that equals `from`, and a tax with no city isn't in the same place as one with a city. Repeats of every kind are pointed out in file order, among the checks of salaries with no duty day and of fees.
+- A jurisdiction is on the itinerary if any row names it, whatever the period or the performer's engagement.
 - A limit gives one notice for each unbroken run of dates at or above its warning level. If the performer comes back within the limit and breaks it again in that run, a new notice begins on that date. The window that it names is the first of the fullest, and never starts before the record does.
 - Salary lines with the same `from` and `to` cover those days only if they add up to more than zero.
 - A fee doesn't change its day: a rest day stays one, and a fee's named place gains no day of presence.
