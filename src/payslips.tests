@@ -2,7 +2,7 @@ import ./fixtures { Files, boston, date, london, refusal }
 import ./model { Model }
 import ./worlds { Offset, World, on }
 
-fn work(payslips: Str) -> Work { Files { payslips }.tour().payments[0][0].work }
+fn work(payslips: Str) -> Work { payments(Files { payslips }.tour().slip_lines[0])[0].work }
 
 fn problem(payslips: Str, absences: Str = "") -> Text {
   refusal(() => { _ = Files { payslips, absences }.tour() })
@@ -32,7 +32,7 @@ test "a fee is placed by its own performer's day, or else refused" (world: World
     expected = Model(world, member)
     if expected.kind(at) is "show" | "rehearsal" | "rest" {
       town = expected.bed(at)
-      expect files.tour().payments[position].map(payment => payment.work)
+      expect payments(files.tour().slip_lines[position]).map(payment => payment.work)
         == [:fee(on(at), Place { jurisdiction: town.region.name, city: town.city })]
     } else {
       expect refusal(() => { _ = files.tour() }).ends_with("classed as {expected.kind(at)}")
@@ -40,11 +40,24 @@ test "a fee is placed by its own performer's day, or else refused" (world: World
   }
 }
 
+test "a tax's place is matched like any other, and its city is optional" {
+  (cells, city) = each((",ma", none), ("\u{200b},MA", none), ("BÓSTON,ma", some(boston.city)))
+  lines = Files { payslips: "Ann,2027-01-02,tax,2020-01-01,,-90,{cells}" }.tour().slip_lines[0]
+  expect lines[0].item is :tax(_, area) and area == Area { jurisdiction: "MA", city }
+}
+
 test "a line that isn't clear is refused" {
   (line, ending) = each(
     ("salary,2026-12-26,,90,,", "a salary needs the last date of its period"),
     ("salary,2026-12-26,2026-12-27,90,Boston,MA", "so leave its place blank"),
     ("fee,2026-12-26,2026-12-27,90,,", "a fee is for a single date"),
+    ("allowance,2026-12-26,,90,,", "an allowance needs the last date of its period"),
+    ("allowance,2026-12-26,2026-12-27,90,Boston,MA", "so leave its place blank"),
+    ("allowance,2026-12-26,2026-12-27,90,,MA", "a place needs both a city and a jurisdiction"),
+    ("tax,2026-12-26,,90,,", "a tax needs a jurisdiction"),
+    ("tax,2026-12-26,,90,Boston,\u{200b}", "a tax needs a jurisdiction"),
+    ("tax,2026-12-26,,90,,US", `rules.csv has no standard row for the jurisdiction "US"`),
+    ("tax,2026-12-26,2026-12-25,90,,MA", "before it begins on 2026-12-26"),
   )
   expect problem("Ann,2027-01-02,{line}").ends_with(ending)
 }

@@ -6,3 +6,8 @@ pub Place is Ordered
 pub Place is Shown {
   fn text(self) -> Text { "{@city} ({@jurisdiction})" }
 }
+
+// A whole jurisdiction, or one city in it.
+pub data Area { jurisdiction: Text, city: Text? }
+
+pub fn Place.area(self) -> Area { Area { jurisdiction: @jurisdiction, city: @city } }

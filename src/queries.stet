@@ -6,7 +6,7 @@ import ./cast { Performer }
 import ./days { Day }
 import ./limits { Limit }
 import ./money { Money }
-import ./payslips { Payment }
+import ./payslips { Payment, SlipLine }
 import ./places { Place }
 import ./rules { RatedCity }
 import ./sheets { Source }
@@ -49,28 +49,31 @@ pub fn find(
   claim tell_of_undercounts(result, tour.limits, tour.cast.performers[position], record[0].date)
 
   performer = tour.cast.performers[position]
-  payments = tour.payments[position]
-  check_pay(payments, record, period)
+  lines = tour.slip_lines[position]
+  check_pay(lines, record, period)
     + check_record(performer, record[0].date, tour)
-    + payments
+    + payslips.payments(lines)
       .filter(payment => period.has(payment.paid))
       .filter_map(payment => check_listed(payment, performer, record, tour.itinerary.span))
     + check_rates(allowed, tour)
 }
 
-// `payments` and `record` are all that the performer has, since a slip that's paid after `period`
+// `lines` and `record` are all that the performer has, since a slip that's paid after `period`
 // may cover days inside it.
-fn check_pay(payments: [Payment], record: [Day], period: Span) -> List<Query> {
+fn check_pay(lines: [SlipLine], record: [Day], period: Span) -> List<Query> {
   var queries = List<Query>()
-  for at, payment in payments {
-    if not period.has(payment.paid) { continue }
-    if check_work(payment, record) is some(query) { queries.push(query) }
-    if payments[..at].first_where(earlier => is_repeat(payment, earlier)) is some(first) {
-      queries.push(:repeated(payment.source, first.source))
+  for at, line in lines {
+    if not period.has(line.paid) { continue }
+    if line.payment() is some(payment) and check_work(payment, record) is some(query) {
+      queries.push(query)
+    }
+
+    if lines[..at].first_where(earlier => is_repeat(line, earlier)) is some(first) {
+      queries.push(:repeated(line.source, first.source))
     }
   }
 
-  salaried = salaried_periods(payments)
+  salaried = salaried_periods(lines)
   unpaid = record.filter(
     day => day.kind.is_duty
       and period.has(day.date)
@@ -98,15 +101,15 @@ fn has_duty(record: [Day], period: Span) -> Bool {
   record.any(day => day.kind.is_duty and period.has(day.date))
 }
 
-fn is_repeat(a: Payment, b: Payment) -> Bool {
-  a.paid == b.paid and a.work == b.work and a.amount == b.amount
+fn is_repeat(a: SlipLine, b: SlipLine) -> Bool {
+  a.paid == b.paid and a.item == b.item and a.amount == b.amount
 }
 
 // The periods that have some salary left after their corrections.
-fn salaried_periods(payments: [Payment]) -> List<Span> {
+fn salaried_periods(lines: [SlipLine]) -> List<Span> {
   var kept = Map<Span, Money>()
-  for payment in payments {
-    if payment.work is :salary(period) { kept.get_or_insert(period, 0) += payment.amount }
+  for line in lines {
+    if line.item is :pay(:salary(period)) { kept.get_or_insert(period, 0) += line.amount }
   }
 
   kept.retain((_, amount) => amount > 0)

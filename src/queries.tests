@@ -83,6 +83,29 @@ test "a repeat has the same date, work and amount as any earlier line" {
     == ["Check: payslips.csv, line 4 repeats line 2. Both are counted."]
 }
 
+const whole_allowance = whole_tour.replace("salary", "allowance")
+
+test "repeats of every kind are pointed out in file order" {
+  tax = "Ann,2027-01-07,tax,2026-12-26,2027-01-05,9000,,MA\n"
+  expect asked("{tax}{whole_tour}{whole_allowance}".repeat(2)) == [
+    "Check: payslips.csv, line 5 repeats line 2. Both are counted.",
+    "Check: payslips.csv, line 6 repeats line 3. Both are counted.",
+    "Check: payslips.csv, line 7 repeats line 4. Both are counted.",
+  ]
+}
+
+test "a tax only repeats one in the same place" {
+  places: List<Text> = ["Boston,MA", each(",MA", "Salem,MA", "Boston,UK"), "boston,ma"]
+  taxes = places.map(place => "Ann,2027-01-07,tax,2026-12-26,,30,{place}\n")
+  expect asked(whole_tour + taxes.join(""))
+    == ["Check: payslips.csv, line 5 repeats line 3. Both are counted."]
+}
+
+test "allowance and tax lines aren't checked as salaries or fees, and don't stand in for them" {
+  line = each("allowance,2026-12-01,2027-01-31,90,,", "tax,2026-12-01,2027-01-31,90,Albany,NY")
+  expect asked("Ann,2027-01-07,{line}") == asked("")
+}
+
 test "a slip is checked in the year it was paid, against the days of any year" {
   payslips = whole_tour + "Ann,2027-01-07,fee,2026-12-28,,90,,\n".repeat(2)
   expect asked(payslips, calendar_year(2026)) == []

@@ -4,7 +4,7 @@ import ./cast { Performer }
 import ./days
 import ./earnings
 import ./limits { Notice }
-import ./payslips { Payment }
+import ./payslips { Payment, SlipLine }
 import ./queries { Query }
 import ./spans { Span }
 import ./totals { Ledger, Line }
@@ -27,8 +27,10 @@ spec fn received(payments: [Payment], period: Span) -> [Payment] {
   payments.filter(payment => period.first <= payment.paid <= period.last)
 }
 
-spec fn cents_received(payments: [Payment], period: Span) -> Int {
-  received(payments, period).sum(payment => payment.amount.units)
+spec fn cents_received(lines: [SlipLine], period: Span) -> Int {
+  lines
+    .filter(line => line.item is :pay(_) and period.first <= line.paid <= period.last)
+    .sum(line => line.amount.units)
 }
 
 spec fn cents_earned(lines: [Line]) -> Int {
@@ -40,7 +42,7 @@ spec fn cents_allowed(lines: [Line]) -> Int { lines.sum(line => line.figures.all
 // `position` is the performer's place in the cast.
 pub fn prepare(tour: Tour, position: Size, period: Span) -> Statement {
   // Earnings by place add up to the pay received.
-  claim cents_earned(result.cities) == cents_received(tour.payments[position], period)
+  claim cents_earned(result.cities) == cents_received(tour.slip_lines[position], period)
   claim cents_earned(result.jurisdictions) == cents_earned(result.cities)
 
   // No date has two allowances, and the totals count each allowance once.
@@ -74,7 +76,7 @@ pub fn prepare(tour: Tour, position: Size, period: Span) -> Statement {
   }
 
   // Each payment received in the period is divided in full among the places where it was earned.
-  claim result.payments == received(tour.payments[position], period)
+  claim result.payments == received(payslips.payments(tour.slip_lines[position]), period)
   claim every payment in result.payments {
     earnings.adds_up(result.ledger.shares, payment, result.payments)
       and earnings.reaches_every_place(result.ledger.shares, payment, all_days)
@@ -98,7 +100,8 @@ pub fn prepare(tour: Tour, position: Size, period: Span) -> Statement {
   performer = tour.cast.performers[position]
   record = days.classify(performer, tour.itinerary)
   earned = allowances.earned(record, performer.home, tour.rules)
-  payments = tour.payments[position].filter(payment => period.has(payment.paid))
+  payments =
+    payslips.payments(tour.slip_lines[position]).filter(payment => period.has(payment.paid))
   ledger = Ledger {
     days: record.filter(day => period.has(day.date)),
     allowances: earned.filter(allowance => period.has(allowance.date)),

@@ -4,13 +4,10 @@ import ./days { Day }
 import ./earnings { Share }
 import ./money { Money }
 import ./names
-import ./places { Place }
+import ./places { Area, Place }
 import ./rules { Rules }
 
 pub type Level = city | jurisdiction
-
-// A whole jurisdiction, or one city in it.
-pub data Area { jurisdiction: Text, city: Text? }
 
 fn Level.area(self, place: Place) -> Area {
   Area { jurisdiction: place.jurisdiction, city: if self == :city { place.city } else { none } }

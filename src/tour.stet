@@ -2,7 +2,7 @@
 import ./cast { Cast }
 import ./itinerary { Itinerary }
 import ./limits { Limit }
-import ./payslips { Payment }
+import ./payslips { SlipLine }
 import ./rules { Rules }
 
 pub data Tour {
@@ -10,7 +10,7 @@ pub data Tour {
   limits: List<Limit>,
   itinerary: Itinerary,
   cast: Cast,
-  payments: List<List<Payment>>,  // each performer's, in the order of the cast
+  slip_lines: List<List<SlipLine>>,  // each performer's, in the order of the cast
 }
 
 // `contents` returns the text of the input file that has the given name.
@@ -20,6 +20,6 @@ pub fn read<E>(contents: fn(Str) -> Text fails E) -> Tour {
   schedule = itinerary.read(contents(itinerary.file), edit table)
   var company = cast.read(contents(cast.file), schedule.span, edit table)
   company.read_absences(contents(cast.absences_file), edit table)
-  payments = payslips.read(contents(payslips.file), company, schedule, edit table)
-  Tour { rules: table, limits: day_limits, itinerary: schedule, cast: company, payments }
+  slip_lines = payslips.read(contents(payslips.file), company, schedule, edit table)
+  Tour { rules: table, limits: day_limits, itinerary: schedule, cast: company, slip_lines }
 }
