@@ -1,5 +1,5 @@
 import ./model_tables { Expected, rows_of }
-import ./worlds { Period, World, offsets }
+import ./worlds { Member, Period, World, offsets }
 
 test "every row of every table matches the model" (world: World, period: Period) {
   (tour, positions) = (world.files().tour(), offsets(0, world.cast.size - 1))
@@ -12,4 +12,18 @@ test "every row of every table matches the model" (world: World, period: Period)
     )
     expect rows_of(write(table, prepared)) == expected
   }
+}
+
+test "allowance and tax lines change no table of days or earnings" (world: World, period: Period) {
+  // The first performer's salaries and fees come first in the file, so they keep their line
+  // numbers.
+  without = World {
+    ..world,
+    cast: world.cast.map(member => Member { ..member, allowances: [], taxes: [] }),
+  }
+
+  (before, after) =
+    (without.files().statement(period.span()), world.files().statement(period.span()))
+  expect after.payments == before.payments
+  for table in Table.all { expect write(table, [after]) == write(table, [before]) }
 }

@@ -9,7 +9,9 @@ import ./worlds { Region, Slip, Town, cells, on }
 pub data Expected { model: Model, period: Span, first_line: Int }
 
 pub fn Expected.new(world: worlds.World, position: Int, period: Span) -> Expected {
-  first_line = 2 + world.cast[..position].sum(member => Int(member.slips.size))
+  first_line = 2 + world.cast[..position].sum(
+    member => member.slips.size + member.allowances.size + member.taxes.size
+  )
   Expected { model: Model(world, world.cast[position]), period, first_line }
 }
 

@@ -33,12 +33,19 @@ pub data Away { gap: Offset, days: Few, reason: Reason, town: Town? }
 
 pub data Slip { from: SignedOffset, extra_days: Offset, paid: Offset, cents: i32, fee_at: Town? }
 
+pub data AllowanceSlip { from: SignedOffset, extra_days: Offset, paid: Offset, cents: i32 }
+
+// This is withheld in `town`'s region, and in the town itself if it `names_city`.
+pub data TaxSlip { from: SignedOffset, paid: Offset, cents: i32, town: Town, names_city: Bool }
+
 pub data Member {
   home: Town,
   joins: SignedOffset?,
   extra_days: Offset?,
   absences: List<Away>,
   slips: List<Slip>,
+  allowances: List<AllowanceSlip>,
+  taxes: List<TaxSlip>,
 } where absences.size <= 40
 
 pub data Cap {
@@ -175,5 +182,15 @@ fn add_member(edit files: Files, name: Str, member: Member, joined: Int) {
 
     amount = Money.units(slip.cents)
     files.payslips += "{name},{on(slip.paid)},{work},{amount},{cells(slip.fee_at)}\n"
+  }
+
+  for slip in member.allowances {
+    dates = "{on(slip.from)},{on(slip.from + slip.extra_days)}"
+    files.payslips += "{name},{on(slip.paid)},allowance,{dates},{Money.units(slip.cents)},,\n"
+  }
+
+  for tax in member.taxes {
+    place = if tax.names_city { cells(tax.town) } else { ",{tax.town.region.name}" }
+    files.payslips += "{name},{on(tax.paid)},tax,{on(tax.from)},,{Money.units(tax.cents)},{place}\n"
   }
 }
