@@ -5,11 +5,12 @@ import ./days { Day }
 import ./earnings { Share }
 import ./limits { Notice }
 import ./places { Place }
+import ./settlements { Amounts, Balance }
 import ./spans { Span }
 import ./statements { Statement }
 import ./totals { Figures, Line }
 
-pub type Table = jurisdictions | cities | days | allowances | pay | notices
+pub type Table = jurisdictions | cities | days | allowances | pay | notices | settlement
 
 pub fn write(table: Table, statements: [Statement]) -> Text {
   var writer = csv.Writer.for_people(',', line_ending: :lf)
@@ -33,6 +34,7 @@ fn headings(table: Table) -> Text {
     :allowances => "date city jurisdiction rate amount"
     :pay => "line paid kind from to city jurisdiction duty_days amount"
     :notices => "limit max_days window_days from to first_over peak_days peak_from peak_to"
+    :settlement => "city jurisdiction earnings allowances_paid covered excess withheld"
   }
 }
 
@@ -44,6 +46,7 @@ fn rows(table: Table, statement: Statement) -> List<List<Text>> {
     :allowances => statement.ledger.allowances.map(allowance => allowance_cells(allowance))
     :pay => statement.ledger.shares.map(share => share_cells(share))
     :notices => statement.notices.map(notice => notice_cells(notice))
+    :settlement => statement.settlement.places.map(balance => balance_cells(balance))
   }
 }
 
@@ -79,4 +82,11 @@ fn notice_cells(notice: Notice) -> List<Text> {
   rule: List<Text> = [limit.name, "{limit.max_days}", "{limit.window_days}"]
   breach = first_over.map(date => "{date}") else ""
   rule + span_cells(during) + [breach, "{peak_days}"] + span_cells(peak_window)
+}
+
+fn balance_cells(balance: Balance) -> List<Text> {
+  Amounts { earnings, allowances_paid, covered, withheld } = balance.amounts
+  excess = balance.amounts.excess()
+  area: List<Text> = [balance.area.city else "", balance.area.jurisdiction]
+  area + ["{earnings}", "{allowances_paid}", "{covered}", "{excess}", "{withheld}"]
 }

@@ -25,5 +25,7 @@ test "allowance and tax lines change no table of days or earnings" (world: World
   (before, after) =
     (without.files().statement(period.span()), world.files().statement(period.span()))
   expect after.payments == before.payments
-  for table in Table.all { expect write(table, [after]) == write(table, [before]) }
+  for table in Table.all {
+    if table != :settlement { expect write(table, [after]) == write(table, [before]) }
+  }
 }

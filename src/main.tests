@@ -506,3 +506,105 @@ test "rates for a city that's never visited are pointed out to whoever may have 
       """)
   })
 }
+
+// A week that spans the new year, and is paid in January.
+const new_year_week = Files {
+  rules: """
+    jurisdiction,city,from,counting,daily_allowance,travel_allowance
+    US-NY,,,any_part,68,51
+    US-MA,,,any_part,80,60
+    CA-ON,,,midnight,76,57
+    US,,,any_part,0,0
+    """,
+  itinerary: """
+    2026-12-28,,travel,Boston,US-MA
+    2026-12-29,2026-12-30,show,Boston,US-MA
+    2026-12-31,,travel,Toronto,CA-ON
+    2027-01-01,2027-01-02,show,Toronto,CA-ON
+    2027-01-03,,travel,,
+    """,
+  cast: "Ada,New York,US-NY,,",
+  payslips: """
+    {new_year_salary}
+    Ada,2027-01-07,allowance,2026-12-28,2027-01-03,600.00,,
+    Ada,2027-01-07,tax,2026-12-28,2027-01-03,150.00,,US
+    Ada,2027-01-07,tax,2026-12-28,2027-01-03,30.00,,US-MA
+    Ada,2027-01-07,tax,2026-12-28,2027-01-03,30.00,,US-NY
+    Ada,2027-01-07,tax,2026-12-28,,12.50,New York,US-NY
+    """,
+}
+
+const new_year_salary = "Ada,2027-01-07,salary,2026-12-28,2027-01-03,1400.00,,"
+
+const settlement_header =
+  "\u{feff}performer,city,jurisdiction,earnings,allowances_paid,covered,excess,withheld"
+
+test "the settlement has everyone's cities, each jurisdiction's after its tax with no city"
+    with scenarios {
+  files = Files {
+    ..new_year_week,
+    cast: "Ada,New York,US-NY,,\nBo,Boston,US-MA,,",
+    payslips: "{new_year_week.payslips}\nBo,2027-01-07,salary,2026-12-28,2027-01-03,700.00,,",
+  }
+
+  with_tour(files, () => {
+    expect run_command("tour --csv settlement") == printed("""
+      {settlement_header}
+      Ada,Toronto,CA-ON,600.00,328.40,266.00,62.40,0.00
+      Ada,,US,0.00,0.00,0.00,0.00,150.00
+      Ada,,US-MA,0.00,0.00,0.00,0.00,30.00
+      Ada,Boston,US-MA,600.00,271.60,220.00,51.60,0.00
+      Ada,,US-NY,0.00,0.00,0.00,0.00,30.00
+      Ada,New York,US-NY,200.00,0.00,0.00,0.00,12.50
+      Bo,Toronto,CA-ON,300.00,0.00,0.00,0.00,0.00
+      Bo,Boston,US-MA,400.00,0.00,0.00,0.00,0.00
+      """)
+  })
+}
+
+test "the table of pay leaves out allowances and tax" with scenarios {
+  with_tour(new_year_week, () => {
+    expect run_command("tour --csv pay") == printed("""
+      \u{feff}performer,line,paid,kind,from,to,city,jurisdiction,duty_days,amount
+      Ada,2,2027-01-07,salary,2026-12-28,2027-01-03,Boston,US-MA,3,600.00
+      Ada,2,2027-01-07,salary,2026-12-28,2027-01-03,Toronto,CA-ON,3,600.00
+      Ada,2,2027-01-07,salary,2026-12-28,2027-01-03,New York,US-NY,1,200.00
+      """)
+  })
+}
+
+test "days that an advance covered last year aren't covered again this year" with scenarios {
+  payslips = """
+    {new_year_salary}
+    Ada,2027-01-07,allowance,2026-12-28,2027-01-03,243.00,,
+    Ada,2026-12-24,allowance,2026-12-29,2027-01-01,300.00,,
+    """
+  with_tour(Files { ..new_year_week, payslips }, () => {
+    expect run_command("tour --year 2026 --csv settlement") == printed("""
+      {settlement_header}
+      Ada,Toronto,CA-ON,0.00,136.18,133.00,3.18,0.00
+      Ada,Boston,US-MA,0.00,163.82,160.00,3.82,0.00
+      """)
+    expect run_command("tour --year 2027 --csv settlement") == printed("""
+      {settlement_header}
+      Ada,Toronto,CA-ON,600.00,133.00,133.00,0.00,0.00
+      Ada,Boston,US-MA,600.00,110.00,60.00,50.00,0.00
+      Ada,New York,US-NY,200.00,0.00,0.00,0.00,0.00
+      """)
+  })
+}
+
+test "a tax with no jurisdiction is refused, and so is an allowance with a place" with scenarios {
+  (lines, message) = each(
+    ("Ada,2027-01-07,tax,2026-12-28,2027-01-03,150.00,,", "line 3: a tax needs a jurisdiction"),
+    (
+      "Ada,2027-01-07,tax,2026-12-28,,30.00,,US-MA\n"
+        + "Ada,2027-01-07,allowance,2026-12-28,2026-12-30,220.00,Boston,US-MA",
+      "line 4: an allowance is apportioned, so leave its place blank",
+    ),
+  )
+  with_tour(Files { ..new_year_week, payslips: "{new_year_salary}\n{lines}" }, () => {
+    expect run_command("tour")
+      == CommandResult { exit_code: 1, stderr: "tourdays: payslips.csv, {message}\n" }
+  })
+}

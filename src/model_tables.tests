@@ -1,6 +1,7 @@
 // The rows that each CSV table should have for one performer, according to the slow model.
 import ./exports { Table }
 import ./model { Model, Warning }
+import ./model_settlements { Settled }
 import ./money { Money }
 import ./spans { Span }
 import ./worlds { Region, Slip, Town, cells, on }
@@ -27,8 +28,11 @@ pub fn Expected.rows(self, table: Table) -> List<Text> {
     :allowances => @days().filter_map(at => @allowance_row(at))
     :pay => @pay_rows()
     :notices => @notice_rows()
+    :settlement => @settled().csv_rows()
   }
 }
+
+pub fn Expected.settled(self) -> Settled { Settled { model: @model, period: @period } }
 
 pub fn Expected.has(self, at: Int) -> Bool { @period.first <= on(at) <= @period.last }
 

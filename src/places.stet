@@ -1,3 +1,5 @@
+import ./names
+
 // Names are spelled as they first appeared in the input, so places can be compared with `==`.
 pub data Place { jurisdiction: Text, city: Text }
 
@@ -11,3 +13,6 @@ pub Place is Shown {
 pub data Area { jurisdiction: Text, city: Text? }
 
 pub fn Place.area(self) -> Area { Area { jurisdiction: @jurisdiction, city: @city } }
+
+// The order is alphabetical, with a jurisdiction before its cities.
+pub fn Area.sort_key(self) -> (Text, Text) { (names.key(@jurisdiction), names.key(@city else "")) }

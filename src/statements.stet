@@ -6,6 +6,7 @@ import ./earnings
 import ./limits { Notice }
 import ./payslips { Payment, SlipLine }
 import ./queries { Query }
+import ./settlements { Settlement }
 import ./spans { Span }
 import ./totals { Ledger, Line }
 import ./tour { Tour }
@@ -17,6 +18,7 @@ pub data Statement {
   ledger: Ledger,
   cities: List<Line>,
   jurisdictions: List<Line>,
+  settlement: Settlement,
   recorded: Span,    // the dates on which limits were checked, whatever the period
   has_limits: Bool,  // whether any limit applies to the performer
   notices: List<Notice>,
@@ -98,23 +100,26 @@ pub fn prepare(tour: Tour, position: Size, period: Span) -> Statement {
   claim queries.tell_of_undercounts(result.queries, tour.limits, result.performer, all_days[0].date)
 
   performer = tour.cast.performers[position]
+  lines = tour.slip_lines[position]
   record = days.classify(performer, tour.itinerary)
   earned = allowances.earned(record, performer.home, tour.rules)
-  payments =
-    payslips.payments(tour.slip_lines[position]).filter(payment => period.has(payment.paid))
+  payments = payslips.payments(lines).filter(payment => period.has(payment.paid))
   ledger = Ledger {
     days: record.filter(day => period.has(day.date)),
     allowances: earned.filter(allowance => period.has(allowance.date)),
     shares: earnings.apportion_all(payments, record, performer.home),
   }
 
+  cities = ledger.lines(:city, tour.rules)
+  settlement = settlements.settle(cities, lines, earned, performer.home, period)
   Statement {
     performer,
     period,
     payments,
     ledger,
-    cities: ledger.lines(:city, tour.rules),
+    cities,
     jurisdictions: ledger.lines(:jurisdiction, tour.rules),
+    settlement,
     recorded: Span { first: record[0].date, last: record[record.size - 1].date },
     has_limits: tour.limits.any(limit => limit.binds(performer.home)),
     notices: limits.notices(tour.limits, record, performer.home),

@@ -3,7 +3,6 @@ import ./allowances { Allowance }
 import ./days { Day }
 import ./earnings { Share }
 import ./money { Money }
-import ./names
 import ./places { Area, Place }
 import ./rules { Rules }
 
@@ -162,7 +161,7 @@ fn distinct_areas(places: [Place], level: Level) -> List<Area> {
   claim every place in places { result.has(level.area(place)) }
 
   areas = Set.of(places.map(place => level.area(place))).keys()
-  areas.sorted_by(area => (names.key(area.jurisdiction), names.key(area.city else "")))
+  areas.sorted_by(area => area.sort_key())
 }
 
 fn Ledger.line(self, level: Level, area: Area, rules: Rules) -> Line {

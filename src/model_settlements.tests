@@ -1,0 +1,78 @@
+// A slow model of allowances paid and tax withheld. It follows README.md, and calls none of the
+// program's calculations.
+import ./model { Model }
+import ./money { Money }
+import ./spans { Span }
+import ./worlds { AllowanceSlip, Region, TaxSlip, Town, cells, offsets, on }
+
+pub data Settled { model: Model, period: Span }
+
+fn Settled.has(self, at: Int) -> Bool { @period.first <= on(at) <= @period.last }
+
+fn dates_of(slip: AllowanceSlip) -> List<Int> { offsets(slip.from, slip.from + slip.extra_days) }
+
+// The cents of one line that fall to `town`.
+fn Settled.portion(self, slip: AllowanceSlip, town: Town) -> Int {
+  due = dates_of(slip).filter_map(at => @model.allowance(at))
+  whole = due.sum(each => each.cents)
+  if whole == 0 {
+    return if town == @model.member.home { slip.cents } else { 0 }
+  }
+
+  var towns = List<Town>()
+  for each in due { towns.push_unique(each.town) }
+  mine = towns.find(town) else return 0
+
+  // A town gets an odd cent if fewer towns are ahead of it than there are odd cents.
+  cents = Int(slip.cents).abs()
+  exact = towns.map(other => cents * due.filter(each => each.town == other).sum(each => each.cents))
+  odd_cents = cents - exact.sum(part => part / whole)
+  ahead =
+    offsets(0, towns.size - 1).count(i => (exact[i] % whole, -i) > (exact[mine] % whole, -mine))
+  Int(slip.cents).sign() * (exact[mine] / whole + Int(ahead < odd_cents))
+}
+
+fn Settled.lines_for(self, at: Int) -> List<AllowanceSlip> {
+  @model.member.allowances.filter(slip => 0 <= at - slip.from <= slip.extra_days)
+}
+
+// Earnings, allowances paid, covered, excess and withheld, in cents.
+fn Settled.figures(self, towns: [Town], is_counted: fn(TaxSlip) -> Bool) -> List<Int> {
+  member = @model.member
+  parts = member.slips.filter(slip => @has(slip.paid)).flat_map(slip => @model.parts(slip))
+  earnings = parts.filter(part => towns.has(part.town)).sum(part => part.cents)
+  paid = member.allowances
+    .filter(slip => @has(slip.paid))
+    .sum(slip => towns.sum(town => @portion(slip, town)))
+  covered = @model.record()
+    .filter(at => @lines_for(at).map(slip => slip.paid).min() is some(first) and @has(first))
+    .filter_map(at => @model.allowance(at))
+    .filter(each => towns.has(each.town))
+    .sum(each => each.cents)
+  withheld =
+    member.taxes.filter(tax => @has(tax.paid) and is_counted(tax)).sum(tax => Int(tax.cents))
+  [earnings, paid, covered, paid - covered, withheld]
+}
+
+fn Settled.in_town(self, town: Town) -> List<Int> {
+  @figures([town], tax => tax.names_city and tax.town == town)
+}
+
+fn row(name: Str, figures: [Int]) -> Text {
+  "{name},{figures.map(cents => "{Money.units(cents)}").join(",")}"
+}
+
+fn nonzero_row(name: Str, figures: [Int]) -> Text? {
+  if figures.all(cents => cents == 0) { none } else { row(name, figures) }
+}
+
+pub fn Settled.csv_rows(self) -> List<Text> {
+  var rows = List<Text>()
+  for region in Region.all {
+    no_city = @figures([], tax => not tax.names_city and tax.town.region == region)
+    if nonzero_row(",{region.name}", no_city) is some(found) { rows.push(found) }
+    rows += region.towns().filter_map(town => nonzero_row(cells(town), @in_town(town)))
+  }
+
+  rows
+}
