@@ -141,6 +141,7 @@ fn expected_page(name: Str, expected: Expected) -> List<Text> {
   }
 
   lines.push("Total {expected.days().size} {expected.figures(Town.all)}")
+  lines += expected.settled().printed_rows()
   var warnings = expected_warnings(expected)
   if warnings.is_empty() { warnings.push(all_clear(expected.model)) }
   lines.map(line => line.replace(",", " ")) + warnings + expected_checks(expected)
@@ -535,6 +536,39 @@ const new_year_week = Files {
 }
 
 const new_year_salary = "Ada,2027-01-07,salary,2026-12-28,2027-01-03,1400.00,,"
+
+test "a statement sets allowances paid and tax withheld beside earnings" with scenarios {
+  with_tour(new_year_week, () => {
+    expect run_command("tour --year 2027") == printed("""
+      == Ada ==
+      Home: New York (US-NY)
+      Period: 2027-01-01 to 2027-12-31
+      Days: 2 show, 1 travel
+      Pay received: 1,400.00
+
+      Place       Present  Duty    Salary  Fees  Earnings  Allow. days  Allowances
+      CA-ON             2     2    600.00  0.00    600.00            3      209.00
+        Toronto         2     2    600.00  0.00    600.00            3      209.00
+      US-MA             0     0    600.00  0.00    600.00            0        0.00
+        Boston          0     0    600.00  0.00    600.00            0        0.00
+      US-NY             1     1    200.00  0.00    200.00            0        0.00
+        New York        1     1    200.00  0.00    200.00            0        0.00
+      Total             3     3  1,400.00  0.00  1,400.00            3      209.00
+
+      Place       Earnings  Allow. paid  Covered  Excess  Withheld
+      CA-ON         600.00       328.40   266.00   62.40      0.00
+        Toronto     600.00       328.40   266.00   62.40      0.00
+      US              0.00         0.00     0.00    0.00    150.00
+      US-MA         600.00       271.60   220.00   51.60     30.00
+        Boston      600.00       271.60   220.00   51.60      0.00
+      US-NY         200.00         0.00     0.00    0.00     42.50
+        New York    200.00         0.00     0.00    0.00     12.50
+      Total       1,400.00       600.00   486.00  114.00    222.50
+
+      No day limit applies.
+      """)
+  })
+}
 
 const settlement_header =
   "\u{feff}performer,city,jurisdiction,earnings,allowances_paid,covered,excess,withheld"

@@ -58,6 +58,10 @@ fn Settled.in_town(self, town: Town) -> List<Int> {
   @figures([town], tax => tax.names_city and tax.town == town)
 }
 
+fn Settled.in_region(self, region: Region) -> List<Int> {
+  @figures(region.towns(), tax => tax.town.region == region)
+}
+
 fn row(name: Str, figures: [Int]) -> Text {
   "{name},{figures.map(cents => "{Money.units(cents)}").join(",")}"
 }
@@ -75,4 +79,23 @@ pub fn Settled.csv_rows(self) -> List<Text> {
   }
 
   rows
+}
+
+// The rows of a statement's second table, if it has one.
+pub fn Settled.printed_rows(self) -> List<Text> {
+  member = @model.member
+  if not member.allowances.any(slip => @has(slip.paid))
+      and not member.taxes.any(tax => @has(tax.paid)) {
+    return []
+  }
+
+  var rows = List<Text>()
+  for region in Region.all {
+    towns = region.towns().filter_map(town => nonzero_row(town.city, @in_town(town)))
+    figures = @in_region(region)
+    if towns.is_empty() and figures.all(cents => cents == 0) { continue }
+    rows += [row(region.name, figures)] + towns
+  }
+
+  rows + [row("Total", @figures(Town.all, _ => true))]
 }

@@ -6,6 +6,7 @@ import ./limits { Notice }
 import ./money { Money }
 import ./queries { Query }
 import ./rules { RatedCity }
+import ./settlements { Amounts, Settlement }
 import ./spans { Span, all_time }
 import ./statements { Statement }
 import ./totals { Figures }
@@ -23,7 +24,9 @@ fn page(statement: Statement) -> Text {
     "Days: {describe_days(statement)}",
     "Pay received: {figure(statement.payments.sum(payment => payment.amount))}",
   ])
-  "{heading}\n{places_table(statement)}\n{all_clear(statement)}{paragraph(remarks(statement))}"
+  var tables = places_table(statement)
+  if statement.has_allowance_or_tax { tables.add("\n{settlement_table(statement.settlement)}") }
+  "{heading}\n{tables}\n{all_clear(statement)}{paragraph(remarks(statement))}"
 }
 
 fn all_clear(statement: Statement) -> Text {
@@ -76,6 +79,10 @@ fn places_table(statement: Statement) -> Text {
   }
 
   rows.push(row("Total", statement.ledger.days.size, statement.ledger.total()))
+  lay_out(rows)
+}
+
+fn lay_out(rows: [List<Text>]) -> Text {
   unicode.format_table(rows, [Align.left] + List.filled(rows[0].size - 1, Align.right))
 }
 
@@ -89,6 +96,34 @@ fn row(name: Str, days_present: Int, figures: Figures) -> List<Text> {
     figure(figures.earnings()),
     "{figures.allowance_days}",
     figure(figures.allowances),
+  ]
+}
+
+fn settlement_table(settlement: Settlement) -> Text {
+  var rows: List<List<Text>> = [
+    ["Place", "Earnings", "Allow. paid", "Covered", "Excess", "Withheld"],
+  ]
+  for region in settlement.jurisdictions {
+    rows.push(settlement_row(region.area.jurisdiction, region.amounts))
+    for place in settlement.places {
+      if place.area.jurisdiction == region.area.jurisdiction and place.area.city is some(city) {
+        rows.push(settlement_row("  {city}", place.amounts))
+      }
+    }
+  }
+
+  rows.push(settlement_row("Total", settlement.total))
+  lay_out(rows)
+}
+
+fn settlement_row(name: Str, amounts: Amounts) -> List<Text> {
+  [
+    name,
+    figure(amounts.earnings),
+    figure(amounts.allowances_paid),
+    figure(amounts.covered),
+    figure(amounts.excess()),
+    figure(amounts.withheld),
   ]
 }
 

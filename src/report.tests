@@ -124,3 +124,15 @@ test "an all-clear for a record of one day gives one date" {
   expect page(files.statement())
     .contains("No day limit is near on the recorded days, 2026-12-26.\n")
 }
+
+test "any allowance or tax that's paid in the period brings a second table, even one of 0.00" {
+  files = Files {
+    payslips: "Ann,2027-01-07,{each("tax,2026-12-26,,0,,MA", "allowance,2026-12-26,2026-12-26,0,,")}",
+  }
+
+  expect not page(files.statement(calendar_year(2026))).contains("Withheld")
+  expect page(files.statement(calendar_year(2027))).contains("""
+    Place  Earnings  Allow. paid  Covered  Excess  Withheld
+    Total      0.00         0.00     0.00    0.00      0.00
+    """)
+}

@@ -19,8 +19,9 @@ pub data Statement {
   cities: List<Line>,
   jurisdictions: List<Line>,
   settlement: Settlement,
-  recorded: Span,    // the dates on which limits were checked, whatever the period
-  has_limits: Bool,  // whether any limit applies to the performer
+  has_allowance_or_tax: Bool,  // whether any such line was paid in the period
+  recorded: Span,              // the dates on which limits were checked, whatever the period
+  has_limits: Bool,            // whether any limit applies to the performer
   notices: List<Notice>,
   queries: List<Query>,
 }
@@ -120,6 +121,7 @@ pub fn prepare(tour: Tour, position: Size, period: Span) -> Statement {
     cities,
     jurisdictions: ledger.lines(:jurisdiction, tour.rules),
     settlement,
+    has_allowance_or_tax: lines.any(line => line.item is not :pay(_) and period.has(line.paid)),
     recorded: Span { first: record[0].date, last: record[record.size - 1].date },
     has_limits: tour.limits.any(limit => limit.binds(performer.home)),
     notices: limits.notices(tour.limits, record, performer.home),
