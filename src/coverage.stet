@@ -35,6 +35,15 @@ pub fn covered(earned: [Allowance], lines: [SlipLine], period: Span) -> List<All
   )
 }
 
+// The allowances above zero that no line includes. A performer with no allowance line has none.
+pub fn uncovered(earned: [Allowance], lines: [SlipLine]) -> List<Allowance> {
+  allowance_lines = lines.filter(line => line.item is :allowance(_))
+  if allowance_lines.is_empty() { return [] }
+  earned.filter(
+    allowance => allowance.amount > 0 and first_paid(allowance.date, allowance_lines) is none
+  )
+}
+
 // Returns none if no allowance line includes `date`.
 fn first_paid(date: Date, lines: [SlipLine]) -> Date? {
   var first: Date? = none

@@ -177,7 +177,9 @@ fn expected_checks(expected: Expected) -> List<Text> {
     checks.push("{source} covers {count.with_noun("day")} that the itinerary doesn't list.")
   }
 
-  (checks + expected_unused_rates(expected)).map(check => "Check: {check}")
+  checks += expected_unused_rates(expected)
+  checks += expected.settled().checks(expected.first_line + model.member.slips.size)
+  checks.map(check => "Check: {check}")
 }
 
 fn expected_unused_rates(expected: Expected) -> List<Text> {
@@ -640,5 +642,72 @@ test "a tax with no jurisdiction is refused, and so is an allowance with a place
   with_tour(Files { ..new_year_week, payslips: "{new_year_salary}\n{lines}" }, () => {
     expect run_command("tour")
       == CommandResult { exit_code: 1, stderr: "tourdays: payslips.csv, {message}\n" }
+  })
+}
+
+test "allowances and tax that look wrong are pointed out, to just their own performer"
+    with scenarios {
+  files = Files {
+    ..new_year_week,
+    cast: "Ada,New York,US-NY,,\nBo,Albany,US-NY,,2026-12-30",
+    payslips: """
+      Ada,2027-01-07,salary,2026-12-28,2027-01-03,1400.00,,
+      Bo,2027-01-07,salary,2026-12-28,2026-12-30,600.00,,
+      Bo,2027-01-07,allowance,2026-12-29,2026-12-29,100.00,,
+      Bo,2027-01-07,allowance,2026-12-31,2027-01-03,50.00,,
+      Bo,2027-01-14,allowance,2026-12-29,2026-12-29,-30.00,,
+      Bo,2027-01-07,tax,2026-12-28,2026-12-30,40.00,,CA-ON
+      Bo,2027-01-07,tax,2026-12-28,2026-12-30,40.00,,CA-ON
+      Bo,2027-01-07,tax,2026-12-28,2026-12-30,25.00,,US-NY
+      """,
+  }
+
+  with_tour(files, () => {
+    expect run_command("tour") == printed("""
+      == Ada ==
+      Home: New York (US-NY)
+      Period: the whole tour
+      Days: 4 show, 3 travel
+      Pay received: 1,400.00
+
+      Place       Present  Duty    Salary  Fees  Earnings  Allow. days  Allowances
+      CA-ON             3     3    600.00  0.00    600.00            4      266.00
+        Toronto         3     3    600.00  0.00    600.00            4      266.00
+      US-MA             4     3    600.00  0.00    600.00            3      220.00
+        Boston          4     3    600.00  0.00    600.00            3      220.00
+      US-NY             2     1    200.00  0.00    200.00            0        0.00
+        New York        2     1    200.00  0.00    200.00            0        0.00
+      Total             7     7  1,400.00  0.00  1,400.00            7      486.00
+
+      No day limit applies.
+
+
+      == Bo ==
+      Home: Albany (US-NY)
+      Period: the whole tour
+      Days: 2 show, 1 travel, 1 off tour
+      Pay received: 600.00
+
+      Place     Present  Duty  Salary  Fees  Earnings  Allow. days  Allowances
+      US-MA           4     3  600.00  0.00    600.00            3      220.00
+        Boston        4     3  600.00  0.00    600.00            3      220.00
+      US-NY           2     0    0.00  0.00      0.00            0        0.00
+        Albany        2     0    0.00  0.00      0.00            0        0.00
+      Total           4     3  600.00  0.00    600.00            3      220.00
+
+      Place     Earnings  Allow. paid  Covered  Excess  Withheld
+      CA-ON         0.00         0.00     0.00    0.00     80.00
+      US-MA       600.00        70.00    80.00  -10.00      0.00
+        Boston    600.00        70.00    80.00  -10.00      0.00
+      US-NY         0.00        50.00     0.00   50.00     25.00
+        Albany      0.00        50.00     0.00   50.00      0.00
+      Total       600.00       120.00    80.00   40.00    105.00
+
+      No day limit applies.
+      Check: payslips.csv, line 8 repeats line 7. Both are counted.
+      Check: payslips.csv, line 5 covers no allowance, so it's placed at home.
+      Check: no allowance line covers 2 days (2026-12-28 to 2026-12-30), worth 140.00.
+      Check: 80.00 was withheld for CA-ON, where nothing was earned.
+      """)
   })
 }

@@ -99,3 +99,43 @@ pub fn Settled.printed_rows(self) -> List<Text> {
 
   rows + [row("Total", @figures(Town.all, _ => true))]
 }
+
+// `first_line` is where the performer's allowance lines begin in payslips.csv.
+pub fn Settled.checks(self, first_line: Int) -> List<Text> {
+  member = @model.member
+  var checks = List<Text>()
+  for number, slip in member.allowances {
+    if not @has(slip.paid) or dates_of(slip).any(at => @cents_earned(at) > 0) { continue }
+    checks.push(
+      "payslips.csv, line {first_line + number} covers no allowance, so it's placed at home."
+    )
+  }
+
+  missed =
+    @model.record().filter(at => @has(at) and @cents_earned(at) > 0 and @lines_for(at).is_empty())
+  if not member.allowances.is_empty() and missed.last() is some(last) {
+    days = if missed.size == 1 {
+      "1 day ({on(last)})"
+    } else {
+      "{missed.size} days ({on(missed[0])} to {on(last)})"
+    }
+
+    checks.push(
+      "no allowance line covers {days}, worth {shown(missed.sum(at => @cents_earned(at)))}."
+    )
+  }
+
+  for region in Region.all {
+    [earnings, _, _, _, withheld] = @in_region(region) else panic("there are five figures")
+    is_toured = @model.world.legs.any(leg => leg.bed()?.region == region)
+    if withheld > 0 and earnings == 0 and is_toured and region != member.home.region {
+      checks.push("{shown(withheld)} was withheld for {region.name}, where nothing was earned.")
+    }
+  }
+
+  checks
+}
+
+fn Settled.cents_earned(self, at: Int) -> Int { @model.allowance(at)?.cents else 0 }
+
+fn shown(cents: Int) -> Text { Money.units(cents).text().with_commas() }

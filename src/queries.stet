@@ -3,12 +3,14 @@
 import time { Date }
 import ./allowances { Allowance }
 import ./cast { Performer }
+import ./coverage
 import ./days { Day }
 import ./limits { Limit }
 import ./money { Money }
 import ./payslips { Payment, SlipLine }
 import ./places { Place }
 import ./rules { RatedCity }
+import ./settlements { Settlement }
 import ./sheets { Source }
 import ./spans { Span }
 import ./tour { Tour }
@@ -22,6 +24,9 @@ pub type Query =
   | joined_early(joined: Date, itinerary_from: Date)
   | unlisted_days(Source, count: Int)
   | unused_rates(RatedCity)
+  | no_allowance(Source)
+  | uncovered_days(count: Int, between: Span, worth: Money)
+  | tax_without_earnings(jurisdiction: Text, withheld: Money)
 
 // Whether each limit that misses a day at home is pointed out, with the record's first date.
 pub spec fn tell_of_undercounts(
@@ -37,25 +42,30 @@ pub spec fn tell_of_undercounts(
   }
 }
 
-// `position` is the performer's place in the cast, `record` is all of their days, and `allowed` is
-// their allowances in `period`.
+// `position` is the performer's place in the cast, `record` and `earned` are all of their days and
+// allowances, and `settlement` is for `period`.
 pub fn find(
   tour: Tour,
   position: Size,
   record: [Day],
-  allowed: [Allowance],
+  earned: [Allowance],
+  settlement: Settlement,
   period: Span,
 ) -> List<Query> {
   claim tell_of_undercounts(result, tour.limits, tour.cast.performers[position], record[0].date)
 
   performer = tour.cast.performers[position]
   lines = tour.slip_lines[position]
+  allowed = earned.filter(allowance => period.has(allowance.date))
   check_pay(lines, record, period)
     + check_record(performer, record[0].date, tour)
     + payslips.payments(lines)
       .filter(payment => period.has(payment.paid))
       .filter_map(payment => check_listed(payment, performer, record, tour.itinerary.span))
     + check_rates(allowed, tour)
+    + check_allowance_lines(lines, earned, period)
+    + check_covered(allowed, lines)
+    + check_taxes(settlement, performer.home, tour)
 }
 
 // `lines` and `record` are all that the performer has, since a slip that's paid after `period`
@@ -153,4 +163,37 @@ fn check_rates(allowed: [Allowance], tour: Tour) -> List<Query> {
   tour.rules.rated_cities_except(tour.itinerary.places())
     .filter(rated => unrated.any(place => place.jurisdiction == rated.jurisdiction))
     .map(rated => Query.unused_rates(rated))
+}
+
+fn check_allowance_lines(lines: [SlipLine], earned: [Allowance], period: Span) -> List<Query> {
+  lines
+    .filter(
+      line => period.has(line.paid)
+        and line.item is :allowance(dates)
+        and not coverage.earns_anything(dates, earned)
+    )
+    .map(line => Query.no_allowance(line.source))
+}
+
+fn check_covered(allowed: [Allowance], lines: [SlipLine]) -> List<Query> {
+  missed = coverage.uncovered(allowed, lines)
+  if missed.is_empty() { return [] }
+
+  between = Span { first: missed[0].date, last: missed[missed.size - 1].date }
+  [:uncovered_days(missed.size, between, missed.sum(allowance => allowance.amount))]
+}
+
+// A national tax is for no jurisdiction on the itinerary, and a home may tax what's earned
+// elsewhere.
+fn check_taxes(settlement: Settlement, home: Place, tour: Tour) -> List<Query> {
+  var queries = List<Query>()
+  for region in settlement.jurisdictions {
+    (name, amounts) = (region.area.jurisdiction, region.amounts)
+    if amounts.withheld <= 0 or amounts.earnings != 0 or name == home.jurisdiction { continue }
+    if tour.itinerary.places().any(place => place.jurisdiction == name) {
+      queries.push(:tax_without_earnings(name, amounts.withheld))
+    }
+  }
+
+  queries
 }

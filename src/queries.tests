@@ -158,3 +158,35 @@ test "rates aren't unused just because the itinerary has other accents" {
 
   expect report.remarks(files.statement()) == []
 }
+
+test "a day that no allowance line includes is pointed out in its own year" {
+  payslips = "{whole_tour}Ann,2028-01-07,allowance,2026-12-28,2027-01-02,0,,"
+  expect asked(payslips, calendar_year(2026))
+    == ["Check: no allowance line covers 1 day (2026-12-27), worth 50.00."]
+  expect asked(payslips, calendar_year(2027))
+    == ["Check: no allowance line covers 2 days (2027-01-03 to 2027-01-04), worth 175.00."]
+  expect asked(payslips, calendar_year(2028)) == []
+}
+
+test "a day whose allowance is 0.00 needs no line, and doesn't place one" {
+  files = Files {
+    more_rules: "FR,,,midnight,608,0",
+    itinerary: "2026-12-26,2027-01-05,show,Paris,FR",
+    payslips: "{whole_tour}Ann,2027-01-07,allowance,2026-12-25,{each("2026-12-25", "2026-12-26")},50,,",
+  }
+
+  expect report.remarks(files.statement()) == [
+    "Check: payslips.csv, line 3 covers no allowance, so it's placed at home.",
+    "Check: no allowance line covers 10 days (2026-12-27 to 2027-01-05), worth 6,080.00.",
+  ]
+}
+
+test "tax without earnings is pointed out, unless it's national, for home or refunded" {
+  taxes = ["1200,London,UK", "5,,US", "5,Buffalo,NY", "5,,MA", "-5,Boston,MA"].map(
+    cells => "Ann,2028-01-07,tax,2026-12-26,,{cells}\n"
+  )
+  files = Files { more_rules: "US,,,any_part,0,0", payslips: whole_tour + taxes.join("") }
+  expect report.remarks(files.statement()) == []
+  expect report.remarks(files.statement(calendar_year(2028)))
+    == ["Check: 1,200.00 was withheld for UK, where nothing was earned."]
+}

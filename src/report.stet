@@ -157,5 +157,10 @@ fn describe_query(query: Query) -> Text {
       "{source} covers {count.with_noun("day")} that the itinerary doesn't list."
     :unused_rates(RatedCity { source, jurisdiction, city }) =>
       "{source} has rates for {city} ({jurisdiction}), which isn't on the itinerary."
+    :no_allowance(source) => "{source} covers no allowance, so it's placed at home."
+    :uncovered_days(count, between, worth) =>
+      "no allowance line covers {count.with_noun("day")} ({between}), worth {figure(worth)}."
+    :tax_without_earnings(jurisdiction, withheld) =>
+      "{figure(withheld)} was withheld for {jurisdiction}, where nothing was earned."
   }
 }

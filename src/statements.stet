@@ -125,6 +125,6 @@ pub fn prepare(tour: Tour, position: Size, period: Span) -> Statement {
     recorded: Span { first: record[0].date, last: record[record.size - 1].date },
     has_limits: tour.limits.any(limit => limit.binds(performer.home)),
     notices: limits.notices(tour.limits, record, performer.home),
-    queries: queries.find(tour, position, record, ledger.allowances, period),
+    queries: queries.find(tour, position, record, earned, settlement, period),
   }
 }
