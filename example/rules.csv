@@ -5,3 +5,4 @@ US-MA,,,any_part,80,60
 CA-ON,,,midnight,76,57
 CA-ON,,2027-01-01,,78,58.50
 CA-QC,,,midnight,72,54
+US,,,any_part,0,0

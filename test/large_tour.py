@@ -33,7 +33,15 @@ def export(table):
     return list(csv.DictReader(io.StringIO(run.stdout.decode("utf-8-sig"))))
 
 
+def totals(rows, column):
+    by_performer = Counter()
+    for row in rows:
+        by_performer[row["performer"]] += Decimal(row[column])
+    return by_performer
+
+
 itinerary, absences, slips, received = [], [], [], Counter()
+allowed, withheld = Counter(), Counter()
 for week in range(WEEKS):
     itinerary.append(f"{day(week, 0)},,travel,{place(week)}")
     itinerary.append(f"{day(week, 1)},{day(week, 6)},show,{place(week)}")
@@ -42,6 +50,15 @@ for week in range(WEEKS):
         slips.append(f"{name},{day(week, 10)},salary,{day(week, -3)},{day(week, 3)},{salary},,")
         slips.append(f"{name},{day(week, 10)},fee,{day(week, 5)},,99.99,,")
         received[name] += salary + Decimal("99.99")
+
+        # Each allowance line overlaps the next by a day.
+        allowance, tax = round(salary / 3, 2), round(salary / 20, 2)
+        dates = f"{day(week, 0)},{day(week, 7)}"
+        slips.append(f"{name},{day(week, 10)},allowance,{dates},{allowance},,")
+        slips.append(f"{name},{day(week, 10)},tax,{dates},{tax},{place(week)}")
+        slips.append(f"{name},{day(week, 10)},tax,{dates},{tax},,J1")
+        allowed[name] += allowance
+        withheld[name] += 2 * tax
         if random.random() < 0.1:
             absences.append(f"{name},{day(week, 2)},,sick,,")
 
@@ -55,10 +72,11 @@ save("rules.csv", "jurisdiction,city,from,counting,daily_allowance,travel_allowa
 save("limits.csv", "name,jurisdictions,counting,max_days,window_days,warn_at,applies_to",
      ["Stay,J0,any_part,7,180,6,everyone"])
 
-earned = Counter()
-for row in export("cities"):
-    earned[row["performer"]] += Decimal(row["earnings"])
-assert earned == received
+cities, settlement = export("cities"), export("settlement")
+assert totals(cities, "earnings") == totals(settlement, "earnings") == received
+assert totals(settlement, "allowances_paid") == allowed
+assert totals(settlement, "withheld") == withheld
+assert totals(settlement, "covered") == totals(cities, "allowances")
 
 # The tour visits J0 every thirtieth week, and each visit touches eight days.
 assert [row["first_over"] for row in export("notices")] == [

@@ -11,6 +11,10 @@ grep -q '^Near the limit from 2027-01-06: Canada stay' out
 "$PROGRAM" "$example" --year 2027 --csv jurisdictions > out 2> err
 grep -qx 'Ada Okafor,CA-ON,7,7,4371.43,212.50,4583.93,7,546.00' out
 
+"$PROGRAM" "$example" --year 2027 --csv settlement > out 2> err
+grep -qx 'Ada Okafor,Toronto,CA-ON,4583.93,1577.56,1363.00,214.56,0.00' out
+grep -qx 'Ada Okafor,,US,0.00,0.00,0.00,0.00,841.50' out
+
 # A statement or a warning that can't be written doesn't pass for an all-clear.
 if [ -c /dev/full ]; then
   code=0
@@ -48,4 +52,4 @@ code=0
 "$PROGRAM" . > out 2> err || code=$?
 [ "$code" = 1 ]
 [ ! -s out ]
-grep -q 'payslips.csv, line 13' err
+grep -q 'payslips.csv, line 23' err
