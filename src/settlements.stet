@@ -26,6 +26,82 @@ pub data Settlement {
   total: Amounts,
 }
 
+pub spec type Column = earnings | allowances_paid | covered | withheld
+
+spec fn cents(amounts: Amounts, column: Column) -> Int {
+  match column {
+    :earnings => amounts.earnings.units
+    :allowances_paid => amounts.allowances_paid.units
+    :covered => amounts.covered.units
+    :withheld => amounts.withheld.units
+  }
+}
+
+spec fn cents_of(balances: [Balance], column: Column) -> Int {
+  balances.sum(balance => cents(balance.amounts, column))
+}
+
+spec fn cents_in(area: Area, balances: [Balance], column: Column) -> Int {
+  balances.sum(balance => if balance.area == area { cents(balance.amounts, column) } else { 0 })
+}
+
+spec fn paid_in(period: Span, lines: [SlipLine]) -> [SlipLine] {
+  lines.filter(line => period.first <= line.paid <= period.last)
+}
+
+// What a line adds to a column.
+spec fn cents_on(line: SlipLine, column: Column) -> Int {
+  match (line.item, column) {
+    (:allowance(_), :allowances_paid) | (:tax(_, _), :withheld) => line.amount.units
+    else => 0
+  }
+}
+
+spec fn cents_withheld(line: SlipLine, area: Area) -> Int {
+  if line.item is :tax(_, named) and named == area { line.amount.units } else { 0 }
+}
+
+spec fn cents_earned(day: Allowance, area: Area) -> Int {
+  is_there = day.place.jurisdiction == area.jurisdiction and day.place.city == area.city
+  if is_there { day.amount.units } else { 0 }
+}
+
+// Whether the total is that of the period's lines and covered days, and both lists add up to it.
+pub spec fn adds_up(
+  settlement: Settlement,
+  lines: [SlipLine],
+  earned: [Allowance],
+  period: Span,
+) -> Bool {
+  Settlement { places, jurisdictions, total } = settlement
+  total.allowances_paid.units
+      == paid_in(period, lines).sum(line => cents_on(line, :allowances_paid))
+    and total.withheld.units == paid_in(period, lines).sum(line => cents_on(line, :withheld))
+    and total.covered.units
+      == earned
+        .filter(day => coverage.is_covered_in(period, day.date, lines))
+        .sum(day => day.amount.units)
+    and (every column: Column {
+      cents_of(places, column) == cents(total, column)
+        and cents_of(jurisdictions, column) == cents(total, column)
+    })
+}
+
+// Whether each tax is whole where its line says, and each covered allowance where it was earned.
+pub spec fn is_placed(
+  settlement: Settlement,
+  lines: [SlipLine],
+  earned: [Allowance],
+  period: Span,
+) -> Bool {
+  covered = earned.filter(day => coverage.is_covered_in(period, day.date, lines))
+  every area: Area {
+    cents_in(area, settlement.places, :withheld)
+        == paid_in(period, lines).sum(line => cents_withheld(line, area))
+      and cents_in(area, settlement.places, :covered) == covered.sum(day => cents_earned(day, area))
+  }
+}
+
 // `cities` has the period's earnings. `lines` and `earned` are all that the performer has.
 pub fn settle(
   cities: [Line],
@@ -34,24 +110,92 @@ pub fn settle(
   home: Place,
   period: Span,
 ) -> Settlement {
-  earnings = cities.map(city => Balance {
+  claim adds_up(result, lines, earned, period)
+  claim is_placed(result, lines, earned, period)
+  claim result.total.earnings.units
+    == cities.sum(line => line.figures.salary.units + line.figures.fees.units)
+
+  earnings = earnings_entries(cities)
+  days = coverage.covered(earned, lines, period)
+  covered = covered_entries(days)
+  paid = paid_entries(lines.filter(line => period.has(line.paid)), earned, home)
+  spec entries = earnings + covered + paid
+  prove every column: Column {
+    cents_of(entries, column)
+      == cents_of(earnings, column) + cents_of(covered, column) + cents_of(paid, column)
+  }
+
+  prove every area: Area {
+    every column: Column {
+      cents_in(area, entries, column)
+        == cents_in(area, earnings, column)
+          + cents_in(area, covered, column)
+          + cents_in(area, paid, column)
+    }
+  }
+
+  prove cents_of(paid, :covered) == 0 and cents_of(paid, :earnings) == 0
+  prove cents_of(entries, :covered) == days.sum(day => day.amount.units)
+  summarize(earnings + covered + paid)
+}
+
+fn earnings_entries(cities: [Line]) -> List<Balance> {
+  claim every column: Column {
+    cents_of(result, column)
+      == if column == :earnings {
+        cities.sum(line => line.figures.salary.units + line.figures.fees.units)
+      } else {
+        0
+      }
+  }
+
+  claim every area: Area {
+    every column: Column { column == :earnings or cents_in(area, result, column) == 0 }
+  }
+
+  cities.map(city => Balance {
     area: city.area,
     amounts: Amounts { earnings: city.figures.earnings() },
   })
+}
 
-  covered = coverage.covered(earned, lines, period)
-    .map(day => Balance { area: day.place.area(), amounts: Amounts { covered: day.amount } })
-  paid =
-    lines.filter(line => period.has(line.paid)).flat_map(line => place_line(line, earned, home))
+fn covered_entries(days: [Allowance]) -> List<Balance> {
+  claim every column: Column {
+    cents_of(result, column)
+      == if column == :covered { days.sum(day => day.amount.units) } else { 0 }
+  }
 
-  places = merge(earnings + covered + paid).filter(place => place.amounts != Amounts {})
-  jurisdictions =
-    merge(places.map(place => Balance { ..place, area: Area { ..place.area, city: none } }))
-  Settlement { places, jurisdictions, total: total(places) }
+  claim every area: Area {
+    every column: Column {
+      cents_in(area, result, column)
+        == if column == :covered { days.sum(day => cents_earned(day, area)) } else { 0 }
+    }
+  }
+
+  days.map(day => Balance { area: day.place.area(), amounts: Amounts { covered: day.amount } })
+}
+
+fn paid_entries(lines: [SlipLine], earned: [Allowance], home: Place) -> List<Balance> {
+  claim every column: Column {
+    cents_of(result, column) == lines.sum(line => cents_on(line, column))
+  }
+
+  claim every area: Area {
+    cents_in(area, result, :withheld) == lines.sum(line => cents_withheld(line, area))
+      and cents_in(area, result, :covered) == 0
+  }
+
+  lines.flat_map(line => place_line(line, earned, home))
 }
 
 // A salary or a fee has no entries, as it's already in the cities' earnings.
 fn place_line(line: SlipLine, earned: [Allowance], home: Place) -> List<Balance> {
+  claim every column: Column { cents_of(result, column) == cents_on(line, column) }
+  claim every area: Area {
+    cents_in(area, result, :withheld) == cents_withheld(line, area)
+      and cents_in(area, result, :covered) == 0
+  }
+
   match line.item {
     :pay(_) => []
     :allowance(dates) => coverage.share(line.amount, dates, earned, home).map(portion => Balance {
@@ -62,15 +206,72 @@ fn place_line(line: SlipLine, earned: [Allowance], home: Place) -> List<Balance>
   }
 }
 
+fn summarize(entries: [Balance]) -> Settlement {
+  claim every column: Column {
+    cents(result.total, column) == cents_of(entries, column)
+      and cents_of(result.places, column) == cents_of(entries, column)
+      and cents_of(result.jurisdictions, column) == cents_of(entries, column)
+  }
+
+  claim every area: Area {
+    every column: Column {
+      cents_in(area, result.places, column) == cents_in(area, entries, column)
+    }
+  }
+
+  places = merge(entries).filter(place => place.amounts != Amounts {})
+  jurisdictions =
+    merge(places.map(place => Balance { ..place, area: Area { ..place.area, city: none } }))
+  Settlement { places, jurisdictions, total: total(places) }
+}
+
 // Adds up the entries that have the same area.
 fn merge(entries: [Balance]) -> List<Balance> {
+  claim every column: Column { cents_of(result, column) == cents_of(entries, column) }
+  claim every area: Area {
+    every column: Column {
+      cents_in(area, result, column) == cents_in(area, entries, column)
+    }
+  }
+
   by_area = entries.group_by(entry => entry.area)
   merged =
     by_area.entry_list().map(group => Balance { area: group.key, amounts: total(group.value) })
+  prove every column: Column { cents_of(merged, column) == cents_of(entries, column) } by {
+    sum_by_groups(entries, entry => entry.area, by_area, entry => cents(entry.amounts, column))
+  }
+
+  prove every area: Area {
+    every column: Column {
+      cents_in(area, merged, column) == cents_in(area, entries, column)
+    }
+  } by {
+    merging_keeps_area(entries, merged, area, column)
+  }
+
   merged.sorted_by(balance => balance.area.sort_key())
 }
 
+proof fn merging_keeps_area(entries: [Balance], merged: [Balance], area: Area, column: Column) {
+  require merged.all_distinct(balance => balance.area)
+  require every balance in merged {
+    cents(balance.amounts, column) == cents_in(balance.area, entries, column)
+  }
+
+  require every entry in entries {
+    any balance in merged { balance.area == entry.area }
+  }
+
+  claim cents_in(area, merged, column) == cents_in(area, entries, column)
+
+  if merged.find_where(balance => balance.area == area) is some(at) {
+    prove cents_in(area, merged.without(at), column) == 0
+  }
+}
+
 fn total(entries: [Balance]) -> Amounts {
+  claim every column: Column { cents(result, column) == cents_of(entries, column) }
+
   Amounts {
     earnings: entries.sum(entry => entry.amounts.earnings),
     allowances_paid: entries.sum(entry => entry.amounts.allowances_paid),

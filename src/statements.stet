@@ -42,6 +42,22 @@ spec fn cents_earned(lines: [Line]) -> Int {
 
 spec fn cents_allowed(lines: [Line]) -> Int { lines.sum(line => line.figures.allowances.units) }
 
+fn payments_in(period: Span, lines: [SlipLine]) -> List<Payment> {
+  claim result == received(payslips.payments(lines), period)
+  claim result.sum(payment => payment.amount.units) == cents_received(lines, period)
+
+  proof pay_is_all_received(lines, period)
+  payslips.payments(lines).filter(payment => period.has(payment.paid))
+}
+
+proof fn pay_is_all_received(lines: [SlipLine], period: Span) {
+  claim received(lines.filter_map(line => line.payment()), period)
+      .sum(payment => payment.amount.units)
+    == cents_received(lines, period)
+
+  if lines.size > 0 { pay_is_all_received(lines[..lines.size - 1], period) }
+}
+
 // `position` is the performer's place in the cast.
 pub fn prepare(tour: Tour, position: Size, period: Span) -> Statement {
   // Earnings by place add up to the pay received.
@@ -91,6 +107,12 @@ pub fn prepare(tour: Tour, position: Size, period: Span) -> Statement {
       and not earnings.is_stray(share, all_days, home)
   }
 
+  // Allowances paid and tax withheld add up to the slips, beside the same earnings.
+  spec all_earned = allowances.earned(all_days, home, tour.rules)
+  claim settlements.adds_up(result.settlement, tour.slip_lines[position], all_earned, period)
+  claim settlements.is_placed(result.settlement, tour.slip_lines[position], all_earned, period)
+  claim result.settlement.total.earnings.units == cents_earned(result.cities)
+
   // Every window of every limit that applies is checked.
   claim limits.miss_nothing(result.notices, tour.limits, all_days, home)
   claim limits.have_no_false_alarm(result.notices, tour.limits, all_days, home)
@@ -104,7 +126,7 @@ pub fn prepare(tour: Tour, position: Size, period: Span) -> Statement {
   lines = tour.slip_lines[position]
   record = days.classify(performer, tour.itinerary)
   earned = allowances.earned(record, performer.home, tour.rules)
-  payments = payslips.payments(lines).filter(payment => period.has(payment.paid))
+  payments = payments_in(period, lines)
   ledger = Ledger {
     days: record.filter(day => period.has(day.date)),
     allowances: earned.filter(allowance => period.has(allowance.date)),
