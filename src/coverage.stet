@@ -115,3 +115,15 @@ fn first_paid(date: Date, lines: [SlipLine]) -> Date? {
 
   first
 }
+
+pub proof fn no_day_is_covered_twice(
+  earned: [Allowance],
+  lines: [SlipLine],
+  earlier: Span,
+  later: Span,
+) {
+  require earned.all_distinct(allowance => allowance.date), earlier.last < later.first
+  claim (covered(earned, lines, earlier) + covered(earned, lines, later)).all_distinct(
+    allowance => allowance.date
+  )
+}

@@ -66,6 +66,12 @@ spec fn cents_earned(day: Allowance, area: Area) -> Int {
   if is_there { day.amount.units } else { 0 }
 }
 
+spec fn cents_shared(line: SlipLine, area: Area, earned: [Allowance], home: Place) -> Int {
+  :allowance(dates) = line.item else return 0
+  coverage.share(line.amount, dates, earned, home)
+    .sum(portion => if portion.place.area() == area { portion.amount.units } else { 0 })
+}
+
 // Whether the total is that of the period's lines and covered days, and both lists add up to it.
 pub spec fn adds_up(
   settlement: Settlement,
@@ -87,16 +93,20 @@ pub spec fn adds_up(
     })
 }
 
-// Whether each tax is whole where its line says, and each covered allowance where it was earned.
+// Whether each place has just its portions of the allowance lines, the taxes that name it, and the
+// covered allowances that were earned there.
 pub spec fn is_placed(
   settlement: Settlement,
   lines: [SlipLine],
   earned: [Allowance],
+  home: Place,
   period: Span,
 ) -> Bool {
   covered = earned.filter(day => coverage.is_covered_in(period, day.date, lines))
   every area: Area {
-    cents_in(area, settlement.places, :withheld)
+    cents_in(area, settlement.places, :allowances_paid)
+        == paid_in(period, lines).sum(line => cents_shared(line, area, earned, home))
+      and cents_in(area, settlement.places, :withheld)
         == paid_in(period, lines).sum(line => cents_withheld(line, area))
       and cents_in(area, settlement.places, :covered) == covered.sum(day => cents_earned(day, area))
   }
@@ -111,7 +121,7 @@ pub fn settle(
   period: Span,
 ) -> Settlement {
   claim adds_up(result, lines, earned, period)
-  claim is_placed(result, lines, earned, period)
+  claim is_placed(result, lines, earned, home, period)
   claim result.total.earnings.units
     == cities.sum(line => line.figures.salary.units + line.figures.fees.units)
 
@@ -185,6 +195,11 @@ fn paid_entries(lines: [SlipLine], earned: [Allowance], home: Place) -> List<Bal
       and cents_in(area, result, :covered) == 0
   }
 
+  claim every area: Area {
+    cents_in(area, result, :allowances_paid)
+      == lines.sum(line => cents_shared(line, area, earned, home))
+  }
+
   lines.flat_map(line => place_line(line, earned, home))
 }
 
@@ -194,6 +209,10 @@ fn place_line(line: SlipLine, earned: [Allowance], home: Place) -> List<Balance>
   claim every area: Area {
     cents_in(area, result, :withheld) == cents_withheld(line, area)
       and cents_in(area, result, :covered) == 0
+  }
+
+  claim every area: Area {
+    cents_in(area, result, :allowances_paid) == cents_shared(line, area, earned, home)
   }
 
   match line.item {
@@ -278,4 +297,47 @@ fn total(entries: [Balance]) -> Amounts {
     covered: entries.sum(entry => entry.amounts.covered),
     withheld: entries.sum(entry => entry.amounts.withheld),
   }
+}
+
+// Cutting a period in two neither loses a cent in any place nor counts one twice. Every statement's
+// settlement meets `is_placed`.
+pub proof fn periods_add_up(
+  earlier: Span,
+  later: Span,
+  first: Settlement,
+  second: Settlement,
+  whole: Settlement,
+  lines: [SlipLine],
+  earned: [Allowance],
+  home: Place,
+  area: Area,
+) {
+  require later.first.day_number() == earlier.last.day_number() + 1
+
+  spec both = Span { first: earlier.first, last: later.last }
+
+  require is_placed(first, lines, earned, home, earlier)
+  require is_placed(second, lines, earned, home, later)
+  require is_placed(whole, lines, earned, home, both)
+
+  claim every column: Column {
+    column == :earnings
+      or cents_in(area, first.places, column) + cents_in(area, second.places, column)
+        == cents_in(area, whole.places, column)
+  }
+
+  prove every line in lines { (line.paid <= earlier.last) == (line.paid < later.first) }
+  prove every day in earned {
+    Int(coverage.is_covered_in(earlier, day.date, lines))
+        + Int(coverage.is_covered_in(later, day.date, lines))
+      == Int(coverage.is_covered_in(both, day.date, lines))
+  }
+
+  prove cents_in(area, first.places, :allowances_paid)
+      + cents_in(area, second.places, :allowances_paid)
+    == cents_in(area, whole.places, :allowances_paid)
+  prove cents_in(area, first.places, :covered) + cents_in(area, second.places, :covered)
+    == cents_in(area, whole.places, :covered)
+  prove cents_in(area, first.places, :withheld) + cents_in(area, second.places, :withheld)
+    == cents_in(area, whole.places, :withheld)
 }

@@ -110,7 +110,13 @@ pub fn prepare(tour: Tour, position: Size, period: Span) -> Statement {
   // Allowances paid and tax withheld add up to the slips, beside the same earnings.
   spec all_earned = allowances.earned(all_days, home, tour.rules)
   claim settlements.adds_up(result.settlement, tour.slip_lines[position], all_earned, period)
-  claim settlements.is_placed(result.settlement, tour.slip_lines[position], all_earned, period)
+  claim settlements.is_placed(
+    result.settlement,
+    tour.slip_lines[position],
+    all_earned,
+    home,
+    period,
+  )
   claim result.settlement.total.earnings.units == cents_earned(result.cities)
 
   // Every window of every limit that applies is checked.
