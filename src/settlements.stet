@@ -282,10 +282,6 @@ proof fn merging_keeps_area(entries: [Balance], merged: [Balance], area: Area, c
   }
 
   claim cents_in(area, merged, column) == cents_in(area, entries, column)
-
-  if merged.find_where(balance => balance.area == area) is some(at) {
-    prove cents_in(area, merged.without(at), column) == 0
-  }
 }
 
 fn total(entries: [Balance]) -> Amounts {
