@@ -1,6 +1,6 @@
 # Tour Days and Earnings
 
-`tourdays` rolls a touring musical's itinerary and pay slips into each performer's days, earnings and allowances by place, and gives notice of day limits. It knows no tax law: the rules and rates are the ones that you supply, and those in example/ are made up.
+`tourdays` rolls a touring musical's itinerary and pay slips into each performer's days, earnings and allowances by place, sets the allowances paid and tax withheld beside them, and gives notice of day limits. It knows no tax law: the rules and rates are the ones that you supply, and those in example/ are made up.
 
     stet build
     tmp/main example
@@ -23,20 +23,35 @@ The last of those prints:
       New York        1     1    242.86    0.00    242.86            0        0.00
     Total            17    17  6,800.00  212.50  7,012.50           17    1,192.00
 
+    Place       Earnings  Allow. paid   Covered  Excess  Withheld
+    CA-ON       4,583.93     1,577.56  1,363.00  214.56    325.00
+      Toronto   4,583.93     1,577.56  1,363.00  214.56      0.00
+    US              0.00         0.00      0.00    0.00    841.50
+    US-NY       2,428.57       802.44    646.00  156.44    233.00
+      Buffalo   2,185.71       802.44    646.00  156.44      0.00
+      New York    242.86         0.00      0.00    0.00     98.00
+    Total       7,012.50     2,380.00  2,009.00  371.00  1,399.50
+
     OVER THE LIMIT from 2027-01-07: Canada stay (21 days in any 90). Peak: 23 days in 2026-11-13 to 2027-01-08, 2 too many. Near or over it from 2027-01-02, and still on 2027-01-17.
 
 *Present* doesn't add up across places, since a travel day may count in two. Its total is the number of calendar days.
 
-- `--year`, or `--from` and `--to`, choose days and allowances by their date, and pay by the date it was paid. Limits are always checked over the whole record.
+The second table appears if an allowance or a tax line was paid in the period, and leaves out places whose figures are all zero. *Covered* is what the days that were paid for earned at your rates, and *Excess* is paid less covered, which may be negative. Covered goes by the date of payment, so it can differ from the first table's *Allowances*: here January's slip covers days in December. Tax with no city is only in its jurisdiction's row and the total.
+
+- `--year`, or `--from` and `--to`, choose days and the allowances that they earn by their date, and every line of a pay slip by the date it was paid. Limits are always checked over the whole record.
 - Only a performer's recorded days count toward a limit: those from their engagement or first absence to their last journey home. With no notice, the statement says `No day limit is near on the recorded days, FIRST to LAST.`, or `No day limit applies.` An absence at home on an earlier or later date extends the record to it.
 - A notice's dates stop where the performer's record does, so they may still be near the limit after its last one.
-- `--csv` prints one table for a spreadsheet: the totals by `jurisdictions` or `cities`, the `days`, `allowances` or `pay` behind them, or the `notices`. Warnings then go to standard error.
+- `--csv` prints one table for a spreadsheet: the totals by `jurisdictions` or `cities`, the `days`, `allowances` or `pay` behind them, the `notices`, or the `settlement`. Warnings then go to standard error.
+- `--csv settlement` has the second table's cities, for every performer. A row with a blank city is just that jurisdiction's tax with no city, and not a subtotal.
 - A line that begins `Check:` changes no figure. In this order, these lines point out:
-  - salary with no duty days, a fee in a place where the performer wasn't, a repeated pay line, or duty days with no salary
+  - salary with no duty days, a fee in a place where the performer wasn't, a repeated line of any kind, or duty days with no salary
   - whatever the period, a limit that counts their days at home, if its window on the first day of their engagement begins before their record
   - whatever the period, a `joined` that's before the itinerary begins
   - a salary that has a duty day, but also covers dates that the itinerary doesn't list, other than any before `joined` or after `left`. It's still shared in full among the duty days that are listed
   - rates for a city that the itinerary never names, if they get an allowance in a city of that jurisdiction that has no row of its own, since the two may be one city
+  - an allowance line whose dates earned nothing
+  - days that earned an allowance above zero but are in no allowance line, whenever paid, unless the performer has no such line at all
+  - tax withheld for a jurisdiction where nothing was earned in the period, if it's on the itinerary and isn't their home's
 - The exit code is 0 even if a limit is broken. It's 1 for a mistake in a file, which is named with its line, 2 for a wrong option or a file that can't be read, and 3 if output was lost.
 
 ## The files
@@ -56,9 +71,11 @@ In all of the files, a jurisdiction's cities match whatever their case or accent
 
 **absences.csv** has `performer, from, to, reason, city, jurisdiction`. With no place, the performer stays with the company. With one, the dates are the *nights* spent there, and they travel back on the day after `to`. Add private trips before or after the tour if they count toward a limit.
 
-**payslips.csv** has `performer, paid, kind, from, to, amount, city, jurisdiction`, with a row for each item of gross pay other than allowances. A correction may be negative.
+**payslips.csv** has `performer, paid, kind, from, to, amount, city, jurisdiction`, with a row for each item of gross pay, each allowance paid and each tax withheld. Only salaries and fees are earnings. A correction may be negative.
 - A `salary` is shared among the duty days from `from` to `to`. If there are none, it's placed at home.
 - A `fee` stays where the performer was on the date `from`, unless it names a place. It has to name one unless that was a show, rehearsal or rest day.
+- An `allowance` is what the company paid for `from` to `to`, and names no place. It's shared among the cities where those dates earned allowances, in proportion to the amounts earned. If they earned nothing, it's placed at home. Each date's earned allowance is *covered* once, in its own city, when the earliest-paid line that includes it is paid, whatever that line's amount.
+- A `tax` is an amount withheld. It needs a jurisdiction, may name a city, and stays whole there, wherever the performer was. Its `from` and optional `to` place nothing. **Give a national tax its own jurisdiction,** such as `US`, with a standard row in rules.csv.
 
 **rules.csv** has `jurisdiction, city, from, counting, daily_allowance, travel_allowance`.
 - Each jurisdiction, including anyone's home, needs a standard row with no `city` or `from`. Its `counting` says what makes a day of presence: being there for `any_part` of it, at the `midnight` that ends it, or for the `whole_day`.
@@ -76,11 +93,13 @@ The proofs begin once the files have been read, and end at a performer's stateme
 - **A fee** stays whole in its one place. Finding that place is only tested.
 - **The record of days** has each date of the engagement and of the absences exactly once, with the kind and the place that the itinerary and the absences give. It begins and ends at home, unless it reaches 9999-12-31, and each day begins where the last ended. A statement has just the record's days in its period. That the record runs no further than it has to is only tested.
 - **An allowance** is paid for each day that earns one, in the right place and at the daily or travel rate as above. No other day gets one, no date gets two, and the home city pays none. Choosing the row of rules.csv that gives those rates is only tested.
-- **Each place** with a day, pay or an allowance has one line, whose figures count all that belongs there and nothing else. Presence follows that jurisdiction's rule, and no day counts twice in one line.
+- **Each place** with a day, earnings or an earned allowance has one line in the first table, whose figures count all that belongs there and nothing else. Presence follows that jurisdiction's rule, and no day counts twice in one line.
+- **Allowances paid and tax withheld,** by place and by jurisdiction, each add up to the cent to the period's lines, beside the same total of earnings. A tax stays whole in the place that it names. Each city's part of an allowance line is less than a cent from its exact fraction, and a line whose dates earned nothing is whole at home. Only tested: which city gets an odd cent, and in the second table the excess, each place's earnings, each jurisdiction's own subtotal and which rows are listed.
+- **Covered** counts a day's allowance in its own city, and just in the period when its earliest line was paid, so no day is covered twice. In each city, and for each tax with no city, the amounts paid, covered and withheld in two consecutive periods add up to those for the whole.
 - **Every limit** that applies to the performer is checked, by its own way of counting, in the window that ends on every date of the record. Days outside the record never count, even at home. Each window that reaches the warning level is in a notice that doesn't understate it, and each time that the performer goes over the limit, a notice gives that date. No notice is for a limit that doesn't apply or a date below the warning level, and its peak and any date of breach are those of real windows. Where one notice ends and the next begins is only tested.
 - **Days that weren't recorded.** A statement holds the first and last date of the whole record, and whether any limit applies. It has a warning for each limit that would count an unrecorded day at home in the window that ends on the engagement's first day. Printing these, and giving that warning for no other limit, are only tested.
 
-Also only tested: reading the files, matching names and accents, the options, the other `Check:` lines and all of the output. Generated tours, with several performers and limits, are compared with a separate, slow model (src/model.tests): every row of every CSV table, and the totals, notices, all-clears and checks for missing days and unused rates that the command prints. A script runs a ten-year tour by 60 performers.
+Also only tested: reading the files, matching names and accents, the options, the other `Check:` lines and all of the output. Generated tours, with several performers and limits, are compared with a separate, slow model (src/model.tests): every row of every CSV table, and the totals, notices, all-clears and checks for missing days, unused rates, allowances and tax that the command prints. A script runs a ten-year tour by 60 performers.
 
 Checked at run time, and not proved: that sums don't overflow, and that each place's jurisdiction is in the table. Either would stop the program.
 
