@@ -1,3 +1,5 @@
+import ./model_settlements { whole_dollars }
+
 test "a lone amount goes to its nearest dollar, and a half away from zero" {
   (cents, expected) = each((79286, 793), (171429, 1714), (1970, 20), (49, 0), (50, 1), (250, 3))
   sign = each(1, -1)
@@ -25,4 +27,11 @@ test "corrections mirror what they take back" (cents: List<i32>) {
   amounts = cents.map(each => Money.units(each))
   expect round_together(amounts.map(amount => -amount))
     == round_together(amounts).map(dollars => -dollars)
+}
+
+// A generated tour has only three jurisdictions, so it seldom has more than one dollar to move.
+test "a column of any length matches the model" (cents: List<i32>) {
+  column = cents.map(each => Int(each))
+  expect round_together(column.map(each => Money.units(each)))
+    == List.filled_by(column.size, at => whole_dollars(column, at))
 }

@@ -5,12 +5,13 @@ import ./days { Day }
 import ./earnings { Share }
 import ./limits { Notice }
 import ./places { Place }
+import ./returns { Return }
 import ./settlements { Amounts, Balance }
 import ./spans { Span }
 import ./statements { Statement }
 import ./totals { Figures, Line }
 
-pub type Table = jurisdictions | cities | days | allowances | pay | notices | settlement
+pub type Table = jurisdictions | cities | days | allowances | pay | notices | settlement | returns
 
 pub fn write(table: Table, statements: [Statement]) -> Text {
   var writer = csv.Writer.for_people(',', line_ending: :lf)
@@ -35,6 +36,7 @@ fn headings(table: Table) -> Text {
     :pay => "line paid kind from to city jurisdiction duty_days amount"
     :notices => "limit max_days window_days from to first_over peak_days peak_from peak_to"
     :settlement => "city jurisdiction earnings allowances_paid covered excess withheld"
+    :returns => "jurisdiction earnings excess withheld"
   }
 }
 
@@ -47,6 +49,7 @@ fn rows(table: Table, statement: Statement) -> List<List<Text>> {
     :pay => statement.ledger.shares.map(share => share_cells(share))
     :notices => statement.notices.map(notice => notice_cells(notice))
     :settlement => statement.settlement.places.map(balance => balance_cells(balance))
+    :returns => returns.fill_in(statement.settlement).map(filed => return_cells(filed))
   }
 }
 
@@ -89,4 +92,8 @@ fn balance_cells(balance: Balance) -> List<Text> {
   excess = balance.amounts.excess()
   area: List<Text> = [balance.area.city else "", balance.area.jurisdiction]
   area + ["{earnings}", "{allowances_paid}", "{covered}", "{excess}", "{withheld}"]
+}
+
+fn return_cells(filed: Return) -> List<Text> {
+  [filed.jurisdiction, "{filed.earnings}", "{filed.excess}", "{filed.withheld}"]
 }

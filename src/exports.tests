@@ -26,6 +26,15 @@ test "allowance and tax lines change no table of days or earnings" (world: World
     (without.files().statement(period.span()), world.files().statement(period.span()))
   expect after.payments == before.payments
   for table in Table.all {
-    if table != :settlement { expect write(table, [after]) == write(table, [before]) }
+    if table is :settlement | :returns { continue }
+    expect write(table, [after]) == write(table, [before])
   }
+
+  expect earnings_filed(after) == earnings_filed(before)
+}
+
+fn earnings_filed(statement: Statement) -> List<(Text, Int)> {
+  returns.fill_in(statement.settlement)
+    .filter(filed => filed.earnings != 0)
+    .map(filed => (filed.jurisdiction, filed.earnings))
 }

@@ -81,6 +81,30 @@ pub fn Settled.csv_rows(self) -> List<Text> {
   rows
 }
 
+pub fn Settled.return_rows(self) -> List<Text> {
+  exact = Region.all.map(region => @in_region(region))
+
+  // These are the earnings, the excess and the tax withheld.
+  columns = [0, 3, 4].map(column => exact.map(figures => figures[column]))
+  var rows = List<Text>()
+  for at, region in Region.all {
+    if columns.all(cents => cents[at] == 0) { continue }
+    rows.push("{region.name},{columns.map(cents => "{whole_dollars(cents, at)}").join(",")}")
+  }
+
+  rows
+}
+
+// A figure moves if fewer figures are ahead of it than there are dollars to make up.
+pub fn whole_dollars(column: [Int], mine: Int) -> Int {
+  gap = nearest_dollar(column.sum()) - column.sum(cents => nearest_dollar(cents))
+  lost = column.map(cents => gap.sign() * (cents - 100 * nearest_dollar(cents)))
+  ahead = offsets(0, column.size - 1).count(i => (lost[i], -i) > (lost[mine], -mine))
+  nearest_dollar(column[mine]) + gap.sign() * Int(ahead < gap.abs())
+}
+
+fn nearest_dollar(cents: Int) -> Int { cents.sign() * ((cents.abs() + 50) / 100) }
+
 // The rows of a statement's second table, if it has one.
 pub fn Settled.printed_rows(self) -> List<Text> {
   member = @model.member

@@ -29,6 +29,7 @@ pub fn Expected.rows(self, table: Table) -> List<Text> {
     :pay => @pay_rows()
     :notices => @notice_rows()
     :settlement => @settled().csv_rows()
+    :returns => @settled().return_rows()
   }
 }
 
