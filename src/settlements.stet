@@ -37,7 +37,7 @@ spec fn cents(amounts: Amounts, column: Column) -> Int {
   }
 }
 
-spec fn cents_of(balances: [Balance], column: Column) -> Int {
+pub spec fn cents_of(balances: [Balance], column: Column) -> Int {
   balances.sum(balance => cents(balance.amounts, column))
 }
 
