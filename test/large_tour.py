@@ -7,7 +7,7 @@ import random
 import subprocess
 from collections import Counter
 from datetime import date, timedelta
-from decimal import Decimal
+from decimal import ROUND_HALF_UP, Decimal
 
 WEEKS = 520
 CAST = [f"Performer {number}" for number in range(60)]
@@ -77,6 +77,17 @@ assert totals(cities, "earnings") == totals(settlement, "earnings") == received
 assert totals(settlement, "allowances_paid") == allowed
 assert totals(settlement, "withheld") == withheld
 assert totals(settlement, "covered") == totals(cities, "allowances")
+
+returns = export("returns")
+for column in ["earnings", "excess", "withheld"]:
+    exact = Counter()
+    for row in settlement:
+        exact[row["performer"], row["jurisdiction"]] += Decimal(row[column])
+    assert [(row["performer"], row["jurisdiction"]) for row in returns] == list(exact)
+    assert all(abs(int(row[column]) - amount) < 1 for row, amount in zip(returns, exact.values()))
+    assert totals(returns, column) == {
+        name: total.quantize(1, ROUND_HALF_UP) for name, total in totals(settlement, column).items()
+    }
 
 # The tour visits J0 every thirtieth week, and each visit touches eight days.
 assert [row["first_over"] for row in export("notices")] == [

@@ -15,6 +15,10 @@ grep -qx 'Ada Okafor,CA-ON,7,7,4371.43,212.50,4583.93,7,546.00' out
 grep -qx 'Ada Okafor,Toronto,CA-ON,4583.93,1577.56,1363.00,214.56,0.00' out
 grep -qx 'Ada Okafor,,US,0.00,0.00,0.00,0.00,841.50' out
 
+"$PROGRAM" "$example" --year 2027 --csv returns > out 2> err
+grep -qx 'Ada Okafor,CA-ON,4584,215,325' out
+grep -qx 'Ada Okafor,US,0,0,842' out
+
 # A statement or a warning that can't be written doesn't pass for an all-clear.
 if [ -c /dev/full ]; then
   code=0
