@@ -41,8 +41,9 @@ The second table appears if an allowance or a tax line was paid in the period, a
 - `--year`, or `--from` and `--to`, choose days and the allowances that they earn by their date, and every line of a pay slip by the date it was paid. Limits are always checked over the whole record.
 - Only a performer's recorded days count toward a limit: those from their engagement or first absence to their last journey home. With no notice, the statement says `No day limit is near on the recorded days, FIRST to LAST.`, or `No day limit applies.` An absence at home on an earlier or later date extends the record to it.
 - A notice's dates stop where the performer's record does, so they may still be near the limit after its last one.
-- `--csv` prints one table for a spreadsheet: the totals by `jurisdictions` or `cities`, the `days`, `allowances` or `pay` behind them, the `notices`, or the `settlement`. Warnings then go to standard error.
+- `--csv` prints one table for a spreadsheet: the totals by `jurisdictions` or `cities`, the `days`, `allowances` or `pay` behind them, the `notices`, the `settlement`, or the `returns`. Warnings then go to standard error.
 - `--csv settlement` has the second table's cities, for every performer. A row with a blank city is just that jurisdiction's tax with no city, and not a subtotal.
+- `--csv returns` has each jurisdiction's figures in whole dollars, to copy into a return (see below).
 - A line that begins `Check:` changes no figure. In this order, these lines point out:
   - salary with no duty days, a fee in a place where the performer wasn't, a repeated line of any kind, or duty days with no salary
   - whatever the period, a limit that counts their days at home, if its window on the first day of their engagement begins before their record
@@ -53,6 +54,22 @@ The second table appears if an allowance or a tax line was paid in the period, a
   - days that earned an allowance above zero but are in no allowance line, whenever paid, unless the performer has no such line at all
   - tax withheld for a jurisdiction where nothing was earned in the period, if it's on the itinerary and isn't their home's
 - The exit code is 0 even if a limit is broken. It's 1 for a mistake in a file, which is named with its line, 2 for a wrong option or a file that can't be read, and 3 if output was lost.
+
+## Returns in whole dollars
+`tmp/main example --year 2027 --performer "Ada Okafor" --csv returns` prints:
+
+    performer,jurisdiction,earnings,excess,withheld
+    Ada Okafor,CA-ON,4584,215,325
+    Ada Okafor,US,0,0,842
+    Ada Okafor,US-NY,2429,156,233
+
+These are the second table's jurisdictions, each with all of its cities and its tax with no city, even for a performer with no allowance or tax lines. One is listed unless its earnings, excess and tax withheld are all 0.00, even if all three round to 0. A dollar is one unit of the tour's currency.
+
+Each of a performer's three columns is rounded on its own, after the cities are added up, and **so that it still adds up:**
+1. Each figure goes to its nearest dollar, and so does the column's exact total. Half a dollar goes away from zero, so 2.50 is 3 and -2.50 is -3.
+2. If the rounded figures come to N dollars less than the rounded total, the N that lost the most in rounding each gain a dollar. If they come to N more, the N that gained the most each lose one. In a tie, the one that's listed first is changed.
+
+So 333.33, 333.34 and 333.33 become 333, 334 and 333, and 428.57, 428.57 and 142.86 become 428, 429 and 143. A figure isn't always its nearest dollar, but it's always less than a dollar from the exact one, and one that's already whole never changes. Each period is rounded on its own, so two years' whole dollars may not add up to those of one export for both.
 
 ## The files
 The folder holds six CSV files in UTF-8. Start from those in example/. Each needs all of its columns, in any order, and other columns are ignored, though no two may share a heading. Dates are written 2026-12-31, and `from` and `to` are both included. Amounts are written 1234.50, up to ten billion, all in one currency.
@@ -86,7 +103,7 @@ In all of the files, a jurisdiction's cities match whatever their case or accent
 **limits.csv** has `name, jurisdictions, counting, max_days, window_days, warn_at, applies_to`. A limit allows `max_days` in any `window_days`, across jurisdictions separated by `;`. Notice is given from `warn_at` days. `counting` is as above, or `duty` for duty days. It applies to `everyone`, or just to `visitors`, whose home is elsewhere.
 
 ## What's proved, and what's tested
-The proofs begin once the files have been read, and end at a performer's statement, before it's laid out. They hold for any tour, performer and period, with that performer's own home, absences and pay.
+The proofs begin once the files have been read, and end at a performer's statement and returns, before they're laid out. They hold for any tour, performer and period, with that performer's own home, absences and pay.
 
 - **Earnings** by city, and by jurisdiction, add up to the cent to the pay received in the period. Each pay line's own shares add up to it too.
 - **A salary** has a share in each city where one of its duty days ended, and each share is less than a cent from its exact fraction. With no duty day it's whole at home, and nowhere else gets salary without one. Which city gets an odd cent is only tested.
@@ -96,6 +113,7 @@ The proofs begin once the files have been read, and end at a performer's stateme
 - **Each place** with a day, earnings or an earned allowance has one line in the first table, whose figures count all that belongs there and nothing else. Presence follows that jurisdiction's rule, and no day counts twice in one line.
 - **Allowances paid and tax withheld,** by place and by jurisdiction, each add up to the cent to the period's lines, beside the same total of earnings. A tax stays whole in the place that it names. Each city's part of an allowance line is less than a cent from its exact fraction, and a line whose dates earned nothing is whole at home. Only tested: which city gets an odd cent, and in the second table the excess, each place's earnings, each jurisdiction's own subtotal and which rows are listed.
 - **Covered** counts a day's allowance in its own city, and just in the period when its earliest line was paid, so no day is covered twice. In each city, and for each tax with no city, the amounts paid, covered and withheld in two consecutive periods add up to those for the whole.
+- **Returns.** Each of the second table's jurisdictions that has earnings, an excess or tax withheld has one return, in the same order, whose figures are whole and less than a dollar from its subtotals. Between them, the returns add up to the pay received, the total excess and the tax withheld in the period, each to its nearest dollar. Only tested: the subtotals themselves, and which figures go up and which go down.
 - **Every limit** that applies to the performer is checked, by its own way of counting, in the window that ends on every date of the record. Days outside the record never count, even at home. Each window that reaches the warning level is in a notice that doesn't understate it, and each time that the performer goes over the limit, a notice gives that date. No notice is for a limit that doesn't apply or a date below the warning level, and its peak and any date of breach are those of real windows. Where one notice ends and the next begins is only tested.
 - **Days that weren't recorded.** A statement holds the first and last date of the whole record, and whether any limit applies. It has a warning for each limit that would count an unrecorded day at home in the window that ends on the engagement's first day. Printing these, and giving that warning for no other limit, are only tested.
 
