@@ -103,22 +103,30 @@ In all of the files, a jurisdiction's cities match whatever their case or accent
 **limits.csv** has `name, jurisdictions, counting, max_days, window_days, warn_at, applies_to`. A limit allows `max_days` in any `window_days`, across jurisdictions separated by `;`. Notice is given from `warn_at` days. `counting` is as above, or `duty` for duty days. It applies to `everyone`, or just to `visitors`, whose home is elsewhere.
 
 ## What's proved, and what's tested
-The proofs begin once the files have been read, and end at a performer's statement and returns, before they're laid out. They hold for any tour, performer and period, with that performer's own home, absences and pay.
+These are proved for any tour, performer and period. The proofs begin after the files are read, and end before anything is printed.
 
-- **Earnings** by city, and by jurisdiction, add up to the cent to the pay received in the period. Each pay line's own shares add up to it too.
-- **A salary** has a share in each city where one of its duty days ended, and each share is less than a cent from its exact fraction. With no duty day it's whole at home, and nowhere else gets salary without one. Which city gets an odd cent is only tested.
-- **A fee** stays whole in its one place. Finding that place is only tested.
-- **The record of days** has each date of the engagement and of the absences exactly once, with the kind and the place that the itinerary and the absences give. It begins and ends at home, unless it reaches 9999-12-31, and each day begins where the last ended. A statement has just the record's days in its period. That the record runs no further than it has to is only tested.
-- **An allowance** is paid for each day that earns one, in the right place and at the daily or travel rate as above. No other day gets one, no date gets two, and the home city pays none. Choosing the row of rules.csv that gives those rates is only tested.
-- **Each place** with a day, earnings or an earned allowance has one line in the first table, whose figures count all that belongs there and nothing else. Presence follows that jurisdiction's rule, and no day counts twice in one line.
-- **Allowances paid and tax withheld,** by place and by jurisdiction, each add up to the cent to the period's lines, beside the same total of earnings. A tax stays whole in the place that it names. Each city's part of an allowance line is less than a cent from its exact fraction, and a line whose dates earned nothing is whole at home. Only tested: which city gets an odd cent, and in the second table the excess, each place's earnings, each jurisdiction's own subtotal and which rows are listed.
-- **Covered** counts a day's allowance in its own city, and just in the period when its earliest line was paid, so no day is covered twice. In each city, and for each tax with no city, the amounts paid, covered and withheld in two consecutive periods add up to those for the whole.
-- **Returns.** Each of the second table's jurisdictions that has earnings, an excess or tax withheld has one return, in the same order, whose figures are whole and less than a dollar from its subtotals. Between them, the returns add up to the pay received, the total excess and the tax withheld in the period, each to its nearest dollar. Only tested: the subtotals themselves, and which figures go up and which go down.
-- **Every limit** that applies to the performer is checked, by its own way of counting, in the window that ends on every date of the record. Days outside the record never count, even at home. Each window that reaches the warning level is in a notice that doesn't understate it, and each time that the performer goes over the limit, a notice gives that date. No notice is for a limit that doesn't apply or a date below the warning level, and its peak and any date of breach are those of real windows. Where one notice ends and the next begins is only tested.
-- **Days that weren't recorded.** A statement holds the first and last date of the whole record, and whether any limit applies. It has a warning for each limit that would count an unrecorded day at home in the window that ends on the engagement's first day. Printing these, and giving that warning for no other limit, are only tested.
+- **Earnings** add up to the pay received in the period, to the cent, both by city and by jurisdiction. Each salary or fee is shared out in full.
+- **A salary** goes to the cities where its duty days ended, and nowhere else. Each share is less than a cent from exact. With no duty day, it all goes home.
+- **A fee** stays whole in one place. Finding that place is only tested.
+- **Each day** of the engagement and the absences is recorded once, with the kind and place that the files give. Each begins where the last one ended. The record begins and ends at home, unless it reaches 9999-12-31, and a statement has just its days that are in the period. That the record has no needless days at either end is only tested.
+- **An allowance** is earned on just the days described above, in the right place, and at the daily or travel rate as described. No date earns two, and the home city pays none. Choosing the row of rules.csv that gives the rates is only tested.
+- **The first table** has one line for each place with a day, earnings or an allowance. A line counts all that belongs there, once, and nothing else. Presence follows that jurisdiction's way of counting.
+- **Allowances paid and tax withheld** each add up to the period's slips, to the cent, both by city and by jurisdiction. A tax stays whole in the place that it names. Each city's share of an allowance line is less than a cent from exact. If the line's dates earned nothing, it all goes home.
+- **No day is covered twice.** Its allowance is covered in its own city, in the period when the first line that includes it was paid.
+- **Two consecutive periods add up** to the whole, in each city's allowances paid, covered and tax withheld, and in each tax with no city. That's in cents, and not in a return's whole dollars.
+- **Returns** add up to the pay received, the total excess and the tax withheld, each to its nearest dollar. Each jurisdiction in the second table has one return, in the same order, unless all three figures are 0.00. Each figure is less than a dollar from that table's.
+- **No limit is missed on the recorded days.** Every limit that applies is checked in the window that ends on each date. Each window at or above the warning level is in a notice that doesn't understate it, and the date of each breach is given. A limit counts only recorded days, and only in the jurisdictions that it names, so one for `US` counts no day in `US-NY`.
+- **No notice is a false alarm.** Its limit applies, all of its dates are at or above the warning level, and its peak and any breach are real.
+- **An all-clear** has the record's first and last dates, and `No day limit applies` is true. There's a warning if a limit's window on the first day of the engagement would count days at home from before the record. That it's given at no other time is only tested.
 
-Also only tested: reading the files, matching names and accents, the options, the other `Check:` lines and all of the output. Generated tours, with several performers and limits, are compared with a separate, slow model (src/model.tests): every row of every CSV table, and the totals, notices, all-clears and checks for missing days, unused rates, allowances and tax that the command prints. A script runs a ten-year tour by 60 performers.
+Only tested:
+- **That each jurisdiction's row in the second table is right, and so that each return is.** Their totals are proved, but not how those are divided among jurisdictions. The same goes for each city's earnings and excess in that table, and for which rows it lists.
+- Which city gets an odd cent, and which of a return's figures are rounded up or down.
+- Where one notice ends and the next begins, and the other `Check:` lines.
+- Reading the files, matching names and accents, the options, and all printing.
 
-Checked at run time, and not proved: that sums don't overflow, and that each place's jurisdiction is in the table. Either would stop the program.
+The tests compare generated tours with a separate, slow model (src/model.tests). They check every row of every CSV table, and the printed totals, notices, all-clears and checks for missing days, unused rates, allowances and tax. A script runs a ten-year tour by 60 performers.
+
+Two things are checked as the program runs, and stop it if they fail: that no sum overflows, and that each place's jurisdiction is in rules.csv.
 
 NOTES.md has the rules that must always hold, and some finer ones.
