@@ -1,9 +1,5 @@
 # Notes
 
-## Open questions
-- Should `--csv returns` keep a performer's totals, or always give the nearest dollar? It can't do both: 333.34, 333.33 and 333.33 would report 999 of 1,000.00. For the sake of rules 1 and 9 it keeps the totals, and gives 334, 333 and 333, so a figure may be a dollar from the one rounded by hand. The excess is treated alike.
-- Is it right that `--csv returns` rounds each period on its own? That keeps other years' cents out of a return. But rule 10 then holds for the amounts before rounding, and two years' whole dollars may not add up to those of one export for both.
-
 ## Rules that must always hold
 1. My earnings by place add up to the pay that I received, to the cent.
 2. My salary is shared among places by the duty days that I worked in each.
@@ -14,7 +10,7 @@
 7. An all-clear always tells me which dates it covers, and I'm warned if unrecorded days at home could count toward a limit when I join.
 8. Adding or dropping a city's accents never changes a figure.
 9. My allowances paid and my tax withheld, by place, each add up to my slips to the cent.
-10. No day's allowance is covered twice, however lines overlap. Allowances paid, covered, excess and tax withheld for consecutive periods add up to those for the whole.
+10. No day's allowance is covered twice, however lines overlap. Before rounding to whole dollars, my allowances paid, covered, excess and tax withheld for consecutive periods add up to those for the whole, to the cent.
 11. Allowance and tax lines never change my pay received, my first table or any CSV table but `settlement` and `returns`, apart from line numbers and first spellings.
 12. In `returns`, each of my figures for a jurisdiction is a whole number, less than a dollar from the exact one.
 13. Rounding neither loses nor invents a dollar. In `returns`, my earnings, excess and tax withheld each add up to my exact total if that's whole, and otherwise to its nearest dollar.
