@@ -825,3 +825,73 @@ test "my returns add up to my slips, even where the nearest dollars wouldn't" wi
       """)
   })
 }
+
+const untoured_rules = """
+
+  CA-QC,,,midnight,72,54
+  US-OH,,,any_part,60,45
+  US-VT,,,any_part,60,45
+  """
+
+test "limits that name only places where nobody ever is are pointed out in one line"
+    with scenarios {
+  files = Files {
+    ..new_year_week,
+    more_rules: untoured_rules,
+    cast: "Ada,New York,US-NY,,\nMei,Montréal,CA-QC,,",
+    absences: "Ada,2027-01-05,2027-01-05,leave,Burlington,US-VT",
+    payslips: "{new_year_salary}\n{new_year_salary.replace("Ada", "Mei")}",
+    limits: """
+      US stay,US,any_part,3,365,2,visitors
+      Quebec stay,CA-QC,duty,30,365,20,everyone
+      Vermont stay,US-VT,any_part,30,365,20,visitors
+      Mixed stay,US-OH;US-MA,any_part,30,365,20,visitors
+      Ohio stay,US-OH,any_part,30,365,20,visitors
+      """,
+  }
+
+  check = "Check: no day can count toward US stay or Ohio stay, as nobody is ever in the jurisdictions named."
+  with_tour(files, () => {
+    expect run_command("tour --performer Mei --year 2030 --csv notices").stderr == "Mei: {check}\n"
+    expect run_command("tour") == printed("""
+      == Ada ==
+      Home: New York (US-NY)
+      Period: the whole tour
+      Days: 4 show, 3 travel, 3 off tour
+      Pay received: 1,400.00
+
+      Place         Present  Duty    Salary  Fees  Earnings  Allow. days  Allowances
+      CA-ON               3     3    600.00  0.00    600.00            4      266.00
+        Toronto           3     3    600.00  0.00    600.00            4      266.00
+      US-MA               4     3    600.00  0.00    600.00            3      220.00
+        Boston            4     3    600.00  0.00    600.00            3      220.00
+      US-NY               5     1    200.00  0.00    200.00            0        0.00
+        New York          5     1    200.00  0.00    200.00            0        0.00
+      US-VT               2     0      0.00  0.00      0.00            0        0.00
+        Burlington        2     0      0.00  0.00      0.00            0        0.00
+      Total              10     7  1,400.00  0.00  1,400.00            7      486.00
+
+      No day limit is near on the recorded days, 2026-12-28 to 2027-01-06.
+      {check}
+
+
+      == Mei ==
+      Home: Montréal (CA-QC)
+      Period: the whole tour
+      Days: 4 show, 3 travel
+      Pay received: 1,400.00
+
+      Place       Present  Duty    Salary  Fees  Earnings  Allow. days  Allowances
+      CA-ON             3     3    600.00  0.00    600.00            4      266.00
+        Toronto         3     3    600.00  0.00    600.00            4      266.00
+      CA-QC             1     1    200.00  0.00    200.00            0        0.00
+        Montréal        1     1    200.00  0.00    200.00            0        0.00
+      US-MA             4     3    600.00  0.00    600.00            3      220.00
+        Boston          4     3    600.00  0.00    600.00            3      220.00
+      Total             7     7  1,400.00  0.00  1,400.00            7      486.00
+
+      No day limit is near on the recorded days, 2026-12-28 to 2027-01-03.
+      {check}
+      """)
+  })
+}

@@ -49,6 +49,10 @@ edited rules.csv 's/New York/NYC/' > out
 grep -q '^Total .* 2,400\.00$' out
 grep -qx "Check: rules.csv, line 3 has rates for NYC (US-NY), which isn't on the itinerary." out
 
+# US doesn't include US-NY, so each of the three is told that this limit counts nothing.
+edited limits.csv '2s/.*/US stay,US,any_part,5,365,4,visitors/' > out
+[ "$(grep -c '^Check: no day can count toward US stay, as nobody' out)" = 3 ]
+
 # A mistake in any file stops the run before a figure is printed.
 cp "$example"/*.csv .
 echo 'Nobody,2027-01-07,fee,2026-12-31,,1,,' >> payslips.csv
