@@ -78,6 +78,12 @@ fn check_follows(earlier: Entry, later: Entry) {
 
 pub fn Itinerary.places(self) -> Set<Place> { Set.of(@entries.filter_map(entry => entry.place)) }
 
+pub spec fn Itinerary.goes_to(self, jurisdiction: Text) -> Bool {
+  any entry in @entries {
+    entry.place is some(place) and place.jurisdiction == jurisdiction
+  }
+}
+
 pub spec fn Itinerary.listed_on(self, date: Date) -> Entry? {
   @entries.first_where(entry => entry.span.first <= date <= entry.span.last)
 }

@@ -166,6 +166,17 @@ fn expected_checks(expected: Expected) -> List<Text> {
     )
   }
 
+  var idle = List<Text>()
+  for number, cap in model.world.caps {
+    if model.is_idle(cap) { idle.push("L{number}") }
+  }
+
+  if not idle.is_empty() {
+    checks.push(
+      "no day can count toward {idle.join(" or ")}, as nobody is ever in the jurisdictions named."
+    )
+  }
+
   if model.member.joins is some(at) and at < 0 {
     checks.push("joined on {on(at)}, but the itinerary begins on {on(0)}.")
   }

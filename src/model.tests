@@ -161,6 +161,14 @@ pub fn Model.is_undercounted(self, cap: Cap) -> Bool {
     and offsets(@joined + 1 - cap.window(), @joined).any(at => not record.has(at))
 }
 
+// Whether a limit that applies has no region with a leg, anyone's home or anyone's absence.
+pub fn Model.is_idle(self, cap: Cap) -> Bool {
+  towns = @world.legs.filter_map(leg => leg.bed())
+    + @world.cast.map(member => member.home)
+    + @world.cast.flat_map(member => member.absences.filter_map(away => away.town))
+  @is_bound(cap) and not towns.any(town => cap.regions().has(town.region))
+}
+
 // The days of a salary on which the performer was in the company, for all that the cast list says,
 // but that the itinerary doesn't have. A fee has none, and nor does a salary with no duty day.
 pub fn Model.unlisted_days(self, slip: Slip) -> Int {

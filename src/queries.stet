@@ -21,6 +21,7 @@ pub type Query =
   | repeated(Source, first: Source)
   | unpaid_duty(count: Int, between: Span)
   | undercounted(Limit, recorded_from: Date)
+  | idle_limits(List<Limit>)
   | joined_early(joined: Date, itinerary_from: Date)
   | unlisted_days(Source, count: Int)
   | unused_rates(RatedCity)
@@ -42,6 +43,17 @@ pub spec fn tell_of_undercounts(
   }
 }
 
+spec fn is_idle(limit: Limit, tour: Tour) -> Bool {
+  every name in limit.jurisdictions { not tour.has_anyone_in(name) }
+}
+
+// Whether the limits that apply but name nowhere that anyone goes are pointed out, together and in
+// order.
+pub spec fn tell_of_idle_limits(found: [Query], tour: Tour, home: Place) -> Bool {
+  idle = tour.limits.filter(limit => limits.applies(limit, home) and is_idle(limit, tour))
+  idle.size == 0 or any query in found { query is :idle_limits(listed) and listed == idle }
+}
+
 // `position` is the performer's place in the cast, `record` and `earned` are all of their days and
 // allowances, and `settlement` is for `period`.
 pub fn find(
@@ -53,6 +65,7 @@ pub fn find(
   period: Span,
 ) -> List<Query> {
   claim tell_of_undercounts(result, tour.limits, tour.cast.performers[position], record[0].date)
+  claim tell_of_idle_limits(result, tour, tour.cast.performers[position].home)
 
   performer = tour.cast.performers[position]
   lines = tour.slip_lines[position]

@@ -151,6 +151,8 @@ fn describe_query(query: Query) -> Text {
     :unpaid_duty(count, between) => "no salary covers {count.with_noun("duty day")} ({between})."
     :undercounted(limit, recorded_from) =>
       "{limit.name} may be undercounted, as days before {recorded_from} aren't recorded."
+    :idle_limits(idle) => "no day can count toward {idle.map(limit => limit.name).join(" or ")},"
+      + " as nobody is ever in the jurisdictions named."
     :joined_early(joined, itinerary_from) =>
       "joined on {joined}, but the itinerary begins on {itinerary_from}."
     :unlisted_days(source, count) =>

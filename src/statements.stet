@@ -128,6 +128,9 @@ pub fn prepare(tour: Tour, position: Size, period: Span) -> Statement {
   claim result.has_limits == any limit in tour.limits { limits.applies(limit, home) }
   claim queries.tell_of_undercounts(result.queries, tour.limits, result.performer, all_days[0].date)
 
+  // A limit that can count no day never passes for one that isn't near.
+  claim queries.tell_of_idle_limits(result.queries, tour, home)
+
   performer = tour.cast.performers[position]
   lines = tour.slip_lines[position]
   record = days.classify(performer, tour.itinerary)

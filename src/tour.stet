@@ -13,6 +13,15 @@ pub data Tour {
   slip_lines: List<List<SlipLine>>,  // each performer's, in the order of the cast
 }
 
+// Whether the jurisdiction is on the itinerary, or has anyone's home or absence.
+pub spec fn Tour.has_anyone_in(self, jurisdiction: Text) -> Bool {
+  @itinerary.goes_to(jurisdiction) or any performer in @cast.performers {
+    performer.home.jurisdiction == jurisdiction or any absence in performer.absences {
+      absence.place is some(place) and place.jurisdiction == jurisdiction
+    }
+  }
+}
+
 // `contents` returns the text of the input file that has the given name.
 pub fn read<E>(contents: fn(Str) -> Text fails E) -> Tour {
   var table = rules.read(contents(rules.file))
