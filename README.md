@@ -47,6 +47,7 @@ The second table appears if an allowance or a tax line was paid in the period, a
 - A line that begins `Check:` changes no figure. In this order, these lines point out:
   - salary with no duty days, a fee in a place where the performer wasn't, a repeated line of any kind, or duty days with no salary
   - whatever the period, a limit that counts their days at home, if its window on the first day of their engagement begins before their record
+  - whatever the period, and in one line, the limits that apply to them but have no jurisdiction that's in the itinerary, anyone's home or anyone's absence
   - whatever the period, a `joined` that's before the itinerary begins
   - a salary that has a duty day, but also covers dates that the itinerary doesn't list, other than any before `joined` or after `left`. It's still shared in full among the duty days that are listed
   - rates for a city that the itinerary never names, if they get an allowance in a city of that jurisdiction that has no row of its own, since the two may be one city
@@ -101,6 +102,8 @@ In all of the files, a jurisdiction's cities match whatever their case or accent
 - A journey home earns nothing in a layoff, after the engagement or straight after leave, even leave that was spent with the company. If it's to be paid, list a `travel` day before the layoff.
 
 **limits.csv** has `name, jurisdictions, counting, max_days, window_days, warn_at, applies_to`. A limit allows `max_days` in any `window_days`, across jurisdictions separated by `;`. Notice is given from `warn_at` days. `counting` is as above, or `duty` for duty days. It applies to `everyone`, or just to `visitors`, whose home is elsewhere.
+
+**`US` doesn't include `US-NY`.** No jurisdiction is part of another, so a national limit has to list them all, as in `US-NY;US-MA`. A limit that names only jurisdictions where nobody ever is gets a `Check:` line. That can't catch a list that's incomplete, such as `US;US-MA`, and one home or absence in a listed jurisdiction, anyone's and on any date, is enough to silence it.
 
 ## What's proved, and what's tested
 These are proved for any tour, performer and period. The proofs begin after the files are read, and end before anything is printed.

@@ -26,6 +26,19 @@ pub fn Performer.absence_on(self, date: Date) -> read Absence? {
   @absences.first_where(absence => absence.span.has(date))
 }
 
+// Whether the jurisdiction has the performer's home, or one of their absences.
+pub spec fn Performer.stays_in(self, jurisdiction: Text) -> Bool {
+  @home.jurisdiction == jurisdiction or any absence in @absences {
+    absence.place is some(place) and place.jurisdiction == jurisdiction
+  }
+}
+
+pub fn Performer.own_jurisdictions(self) -> List<Text> {
+  claim every name: Text { result.has(name) == @stays_in(name) }
+
+  @absences.filter_map(absence => absence.place?.jurisdiction) + [@home.jurisdiction]
+}
+
 // `positions` finds a performer by the `names.key` of their name.
 pub type Cast { pub readonly performers: List<Performer> = [], positions: Map<Text, Size> = Map() }
 

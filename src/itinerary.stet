@@ -84,6 +84,12 @@ pub spec fn Itinerary.goes_to(self, jurisdiction: Text) -> Bool {
   }
 }
 
+pub fn Itinerary.jurisdictions(self) -> Set<Text> {
+  claim every name: Text { result.has(name) == @goes_to(name) }
+
+  Set.of(@entries.filter_map(entry => entry.place?.jurisdiction))
+}
+
 pub spec fn Itinerary.listed_on(self, date: Date) -> Entry? {
   @entries.first_where(entry => entry.span.first <= date <= entry.span.last)
 }

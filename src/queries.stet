@@ -142,6 +142,7 @@ fn salaried_periods(lines: [SlipLine]) -> List<Span> {
 // Limits are checked over the whole record, so these don't depend on the reported period.
 fn check_record(performer: Performer, recorded_from: Date, tour: Tour) -> List<Query> {
   claim tell_of_undercounts(result, tour.limits, performer, recorded_from)
+  claim tell_of_idle_limits(result, tour, performer.home)
 
   var queries = List<Query>()
   for limit in tour.limits {
@@ -150,11 +151,23 @@ fn check_record(performer: Performer, recorded_from: Date, tour: Tour) -> List<Q
     }
   }
 
+  idle = idle_limits(tour, performer.home)
+  if not idle.is_empty() { queries.push(:idle_limits(idle)) }
+
   if performer.joined is some(joined) and joined < tour.itinerary.span.first {
     queries.push(:joined_early(joined, tour.itinerary.span.first))
   }
 
   queries
+}
+
+fn idle_limits(tour: Tour, home: Place) -> List<Limit> {
+  claim result == tour.limits.filter(limit => limits.applies(limit, home) and is_idle(limit, tour))
+
+  visited = tour.visited_jurisdictions()
+  tour.limits.filter(
+    limit => limit.binds(home) and not limit.jurisdictions.any(name => visited.has(name))
+  )
 }
 
 // A salary is shared among the duty days that are listed, so any others' pay goes to those too.
@@ -203,7 +216,7 @@ fn check_taxes(settlement: Settlement, home: Place, tour: Tour) -> List<Query> {
   for region in settlement.jurisdictions {
     (name, amounts) = (region.area.jurisdiction, region.amounts)
     if amounts.withheld <= 0 or amounts.earnings != 0 or name == home.jurisdiction { continue }
-    if tour.itinerary.places().any(place => place.jurisdiction == name) {
+    if tour.itinerary.jurisdictions().has(name) {
       queries.push(:tax_without_earnings(name, amounts.withheld))
     }
   }

@@ -129,6 +129,21 @@ test "a window that's longer than the calendar is undercounted" {
     == ["Check: Life may be undercounted, as days before 2026-12-26 aren't recorded."]
 }
 
+test "a limit that can count no day comes between undercounted ones and an early joining" {
+  files = Files {
+    more_rules: "US,,,any_part,0,0",
+    cast: "Ann,New York,NY,2026-12-25,",
+    payslips: "{whole_tour}Ann,2027-01-07,tax,2026-12-26,,5,Washington,US",
+    limits: "Nation,us,duty,9,30,8,everyone\nHome,NY,any_part,9,30,8,everyone",
+  }
+
+  expect report.remarks(files.statement(calendar_year(each(2026, 2027, 2030)))) == [
+    "Check: Home may be undercounted, as days before 2026-12-26 aren't recorded.",
+    "Check: no day can count toward Nation, as nobody is ever in the jurisdictions named.",
+    "Check: joined on 2026-12-25, but the itinerary begins on 2026-12-26.",
+  ]
+}
+
 test "a salary for all of time has all but the tour's eleven days unlisted" {
   expect asked("Ann,2027-01-07,salary,0000-01-01,9999-12-31,9000,,")
     == ["Check: payslips.csv, line 2 covers 3,652,414 days that the itinerary doesn't list."]

@@ -15,11 +15,25 @@ pub data Tour {
 
 // Whether the jurisdiction is on the itinerary, or has anyone's home or absence.
 pub spec fn Tour.has_anyone_in(self, jurisdiction: Text) -> Bool {
-  @itinerary.goes_to(jurisdiction) or any performer in @cast.performers {
-    performer.home.jurisdiction == jurisdiction or any absence in performer.absences {
-      absence.place is some(place) and place.jurisdiction == jurisdiction
+  @itinerary.goes_to(jurisdiction)
+    or any performer in @cast.performers { performer.stays_in(jurisdiction) }
+}
+
+pub fn Tour.visited_jurisdictions(self) -> Set<Text> {
+  claim every name: Text { result.has(name) == @has_anyone_in(name) }
+
+  var visited = @itinerary.jurisdictions()
+  for at, performer in @cast.performers {
+    invariant every name: Text {
+      visited.has(name)
+        == (@itinerary.goes_to(name)
+          or any other in @cast.performers[..at] { other.stays_in(name) })
     }
+
+    visited.extend(performer.own_jurisdictions())
   }
+
+  visited
 }
 
 // `contents` returns the text of the input file that has the given name.
