@@ -906,3 +906,45 @@ test "limits that name only places where nobody ever is are pointed out in one l
       """)
   })
 }
+
+test "another year's uncounted fee is pointed out, if it's where a limit applies" with scenarios {
+  files = Files {
+    ..new_year_week,
+    more_rules: untoured_rules,
+    payslips: """
+      Ada,2027-01-07,salary,2026-12-28,2027-01-03,1400.00,,
+      Ada,2026-12-24,fee,2026-11-20,,100.00,Montréal,CA-QC
+      Ada,2026-12-24,fee,2026-11-23,,100.00,Albany,US-NY
+      Ada,2026-12-24,fee,2026-11-25,,100.00,Salem,US-MA
+      Ada,2027-01-07,fee,2026-11-27,,100.00,Salem,US-MA
+      """,
+    limits: """
+      Canada stay,CA-ON;CA-QC,any_part,4,90,3,visitors
+      New York stay,US-NY,any_part,30,90,20,visitors
+      """,
+  }
+
+  with_tour(files, () => {
+    expect run_command("tour --year 2027") == printed("""
+      == Ada ==
+      Home: New York (US-NY)
+      Period: 2027-01-01 to 2027-12-31
+      Days: 2 show, 1 travel
+      Pay received: 1,500.00
+
+      Place       Present  Duty    Salary    Fees  Earnings  Allow. days  Allowances
+      CA-ON             2     2    600.00    0.00    600.00            3      209.00
+        Toronto         2     2    600.00    0.00    600.00            3      209.00
+      US-MA             0     0    600.00  100.00    700.00            0        0.00
+        Boston          0     0    600.00    0.00    600.00            0        0.00
+        Salem           0     0      0.00  100.00    100.00            0        0.00
+      US-NY             1     1    200.00    0.00    200.00            0        0.00
+        New York        1     1    200.00    0.00    200.00            0        0.00
+      Total             3     3  1,400.00  100.00  1,500.00            3      209.00
+
+      Near the limit from 2027-01-02: Canada stay (4 days in any 90). Peak: 4 days in 2026-12-28 to 2027-01-03, 0 to spare. Still near it on 2027-01-03.
+      Check: payslips.csv, line 3 has a fee in Montréal (CA-QC), but that day isn't counted there.
+      Check: payslips.csv, line 6 has a fee in Salem (US-MA), but that day isn't counted there.
+      """)
+  })
+}
