@@ -94,6 +94,12 @@ pub spec fn applies(limit: Limit, home: Place) -> Bool {
   }
 }
 
+pub spec fn is_limited(place: Place, limits: [Limit], home: Place) -> Bool {
+  any limit in limits {
+    applies(limit, home) and limit.jurisdictions.has(place.jurisdiction)
+  }
+}
+
 spec fn uses_a_day(limit: Limit, day: Day) -> Bool {
   wakes_inside = limit.jurisdictions.has(day.morning.jurisdiction)
   sleeps_inside = limit.jurisdictions.has(day.night.jurisdiction)

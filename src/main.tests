@@ -158,7 +158,7 @@ fn all_clear(model: Model) -> Text {
 // The `Check:` lines about what the files leave out.
 fn expected_checks(expected: Expected) -> List<Text> {
   model = expected.model
-  var checks = List<Text>()
+  var checks = expected_uncounted_fees(expected)
   for number, cap in model.world.caps {
     if not model.is_undercounted(cap) { continue }
     checks.push(
@@ -191,6 +191,23 @@ fn expected_checks(expected: Expected) -> List<Text> {
   checks += expected_unused_rates(expected)
   checks += expected.settled().checks(expected.first_line + model.member.slips.size)
   checks.map(check => "Check: {check}")
+}
+
+fn expected_uncounted_fees(expected: Expected) -> List<Text> {
+  model = expected.model
+  limited = model.world.caps.filter(cap => model.is_bound(cap)).flat_map(cap => cap.regions())
+  var checks = List<Text>()
+  for number, slip in model.member.slips {
+    town = slip.fee_at else continue
+    if model.record().has(slip.from) and model.counts(slip.from, "any_part", [town]) { continue }
+    if not expected.has(slip.paid) and not limited.has(town.region) { continue }
+    source = "payslips.csv, line {expected.first_line + number}"
+    checks.push(
+      "{source} has a fee in {town.city} ({town.region.name}), but that day isn't counted there."
+    )
+  }
+
+  checks
 }
 
 fn expected_unused_rates(expected: Expected) -> List<Text> {
@@ -231,10 +248,10 @@ fn sentence(name: Str, cap: Cap, warning: Warning) -> Text {
 // Drops the padding of columns, and the commas in large amounts.
 fn plain(line: Str) -> Text { line.replace(",", "").words().list().join(" ") }
 
-// The model doesn't have the checks for slips of the pen in pay, which queries.tests covers.
+// The model doesn't have the checks of duty days and repeats, which queries.tests covers.
 fn is_modeled(line: Str) -> Bool {
   line.cut(' ').0 is not "" | "Home:" | "Period:" | "Days:" | "Place"
-    and not ["duty day", "has a fee in", "repeats line"].any(words => line.contains(words))
+    and not ["duty day", "repeats line"].any(words => line.contains(words))
 }
 
 test "the printed figures and warnings match the model" (world: World, period: Period)

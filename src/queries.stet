@@ -54,6 +54,28 @@ pub spec fn tell_of_idle_limits(found: [Query], tour: Tour, home: Place) -> Bool
   idle.size == 0 or any query in found { query is :idle_limits(listed) and listed == idle }
 }
 
+spec fn is_recorded_in(venue: Place, date: Date, record: [Day]) -> Bool {
+  any day in record {
+    day.date == date and (day.morning == venue or day.night == venue)
+  }
+}
+
+// Whether each fee that was earned under a limit is either on a day that's recorded in its city, or
+// pointed out.
+pub spec fn tell_of_uncounted_fees(
+  found: [Query],
+  lines: [SlipLine],
+  record: [Day],
+  all_limits: [Limit],
+  home: Place,
+) -> Bool {
+  every line in lines {
+    if line.item is :pay(:fee(date, venue)) and limits.is_limited(venue, all_limits, home) {
+      is_recorded_in(venue, date, record) or found.has(:fee_elsewhere(line.source, venue))
+    }
+  }
+}
+
 // `position` is the performer's place in the cast, `record` and `earned` are all of their days and
 // allowances, and `settlement` is for `period`.
 pub fn find(
@@ -64,8 +86,10 @@ pub fn find(
   settlement: Settlement,
   period: Span,
 ) -> List<Query> {
+  spec home = tour.cast.performers[position].home
   claim tell_of_undercounts(result, tour.limits, tour.cast.performers[position], record[0].date)
-  claim tell_of_idle_limits(result, tour, tour.cast.performers[position].home)
+  claim tell_of_idle_limits(result, tour, home)
+  claim tell_of_uncounted_fees(result, tour.slip_lines[position], record, tour.limits, home)
 
   performer = tour.cast.performers[position]
   lines = tour.slip_lines[position]

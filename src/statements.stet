@@ -131,6 +131,15 @@ pub fn prepare(tour: Tour, position: Size, period: Span) -> Statement {
   // A limit that can count no day never passes for one that isn't near.
   claim queries.tell_of_idle_limits(result.queries, tour, home)
 
+  // No choice of period hides a fee that shows a day to be missing from a limit.
+  claim queries.tell_of_uncounted_fees(
+    result.queries,
+    tour.slip_lines[position],
+    all_days,
+    tour.limits,
+    home,
+  )
+
   performer = tour.cast.performers[position]
   lines = tour.slip_lines[position]
   record = days.classify(performer, tour.itinerary)
