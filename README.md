@@ -45,7 +45,7 @@ The second table appears if an allowance or a tax line was paid in the period, a
 - `--csv settlement` has the second table's cities, for every performer. A row with a blank city is just that jurisdiction's tax with no city, and not a subtotal.
 - `--csv returns` has each jurisdiction's figures in whole dollars, to copy into a return (see below).
 - A line that begins `Check:` changes no figure. In this order, these lines point out:
-  - salary with no duty days, a fee in a place where the performer wasn't, a repeated line of any kind, or duty days with no salary
+  - salary with no duty days, a fee in a place where the performer wasn't, a repeated line of any kind, or duty days with no salary. Such a fee is pointed out whatever the period, if a limit that applies to them names its jurisdiction
   - whatever the period, a limit that counts their days at home, if its window on the first day of their engagement begins before their record
   - whatever the period, and in one line, the limits that apply to them but have no jurisdiction that's in the itinerary, anyone's home or anyone's absence
   - whatever the period, a `joined` that's before the itinerary begins
@@ -104,6 +104,8 @@ In all of the files, a jurisdiction's cities match whatever their case or accent
 **limits.csv** has `name, jurisdictions, counting, max_days, window_days, warn_at, applies_to`. A limit allows `max_days` in any `window_days`, across jurisdictions separated by `;`. Notice is given from `warn_at` days. `counting` is as above, or `duty` for duty days. It applies to `everyone`, or just to `visitors`, whose home is elsewhere.
 
 **`US` doesn't include `US-NY`.** No jurisdiction is part of another, so a national limit has to list them all, as in `US-NY;US-MA`. A limit that names only jurisdictions where nobody ever is gets a `Check:` line. That can't catch a list that's incomplete, such as `US;US-MA`, and one home or absence in a listed jurisdiction, anyone's and on any date, is enough to silence it.
+
+**A fee adds no day to a limit,** so record the trip in absences.csv. If you forget, and a limit that applies names the fee's jurisdiction, every period says `that day isn't counted there`. That can't catch a trip with no fee, or its days without one. Nor is it given if the day began or ended in the fee's city, whatever the limit's way of counting.
 
 ## What's proved, and what's tested
 These are proved for any tour, performer and period. The proofs begin after the files are read, and end before anything is printed.

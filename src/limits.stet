@@ -62,7 +62,7 @@ fn read_limit(row: Row<LimitRow>, rules: Rules) -> Limit {
   Limit { name, jurisdictions, counting, max_days, window_days, warn_at, applies_to }
 }
 
-fn Limit.covers(self, place: Place) -> Bool { @jurisdictions.has(place.jurisdiction) }
+pub fn Limit.covers(self, place: Place) -> Bool { @jurisdictions.has(place.jurisdiction) }
 
 pub fn Limit.binds(self, home: Place) -> Bool { @applies_to == :everyone or not @covers(home) }
 

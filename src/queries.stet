@@ -94,7 +94,7 @@ pub fn find(
   performer = tour.cast.performers[position]
   lines = tour.slip_lines[position]
   allowed = earned.filter(allowance => period.has(allowance.date))
-  check_pay(lines, record, period)
+  check_pay(lines, record, tour.limits, performer.home, period)
     + check_record(performer, record[0].date, tour)
     + payslips.payments(lines)
       .filter(payment => period.has(payment.paid))
@@ -107,14 +107,24 @@ pub fn find(
 
 // `lines` and `record` are all that the performer has, since a slip that's paid after `period`
 // may cover days inside it.
-fn check_pay(lines: [SlipLine], record: [Day], period: Span) -> List<Query> {
+fn check_pay(
+  lines: [SlipLine],
+  record: [Day],
+  all_limits: [Limit],
+  home: Place,
+  period: Span,
+) -> List<Query> {
+  claim tell_of_uncounted_fees(result, lines, record, all_limits, home)
+
   var queries = List<Query>()
   for at, line in lines {
-    if not period.has(line.paid) { continue }
-    if line.payment() is some(payment) and check_work(payment, record) is some(query) {
+    if (period.has(line.paid) or is_limited_fee(line, all_limits, home))
+        and line.payment() is some(payment)
+        and check_work(payment, record) is some(query) {
       queries.push(query)
     }
 
+    if not period.has(line.paid) { continue }
     if lines[..at].first_where(earlier => is_repeat(line, earlier)) is some(first) {
       queries.push(:repeated(line.source, first.source))
     }
@@ -131,6 +141,12 @@ fn check_pay(lines: [SlipLine], record: [Day], period: Span) -> List<Query> {
   }
 
   queries
+}
+
+// Limits are checked over the whole record, so such a fee matters whenever it was paid.
+fn is_limited_fee(line: SlipLine, all_limits: [Limit], home: Place) -> Bool {
+  line.item is :pay(:fee(_, venue))
+    and all_limits.any(limit => limit.binds(home) and limit.covers(venue))
 }
 
 fn check_work(payment: Payment, record: [Day]) -> Query? {
