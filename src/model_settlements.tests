@@ -32,8 +32,23 @@ fn Settled.portion(self, slip: AllowanceSlip, town: Town) -> Int {
   Int(slip.cents).sign() * (exact[mine] / whole + Int(ahead < odd_cents))
 }
 
-fn Settled.lines_for(self, at: Int) -> List<AllowanceSlip> {
-  @model.member.allowances.filter(slip => 0 <= at - slip.from <= slip.extra_days)
+// Whether the lines whose dates of payment meet `is_paid` leave the day covered.
+fn Settled.is_covered(self, at: Int, is_paid: fn(Int) -> Bool) -> Bool {
+  slips = @model.member.allowances.filter(
+    slip => is_paid(slip.paid) and 0 <= at - slip.from <= slip.extra_days
+  )
+  slips.any(slip => {
+    alike = slips.filter(other => other.from == slip.from and other.extra_days == slip.extra_days)
+    alike.sum(other => Int(other.cents)) > 0
+  })
+}
+
+fn Settled.cents_covered(self, towns: [Town], is_paid: fn(Int) -> Bool) -> Int {
+  @model.record()
+    .filter(at => @is_covered(at, is_paid))
+    .filter_map(at => @model.allowance(at))
+    .filter(each => towns.has(each.town))
+    .sum(each => each.cents)
 }
 
 // Earnings, allowances paid, covered, excess and withheld, in cents.
@@ -44,11 +59,8 @@ fn Settled.figures(self, towns: [Town], is_counted: fn(TaxSlip) -> Bool) -> List
   paid = member.allowances
     .filter(slip => @has(slip.paid))
     .sum(slip => towns.sum(town => @portion(slip, town)))
-  covered = @model.record()
-    .filter(at => @lines_for(at).map(slip => slip.paid).min() is some(first) and @has(first))
-    .filter_map(at => @model.allowance(at))
-    .filter(each => towns.has(each.town))
-    .sum(each => each.cents)
+  covered = @cents_covered(towns, at => on(at) <= @period.last)
+    - @cents_covered(towns, at => on(at) < @period.first)
   withheld =
     member.taxes.filter(tax => @has(tax.paid) and is_counted(tax)).sum(tax => Int(tax.cents))
   [earnings, paid, covered, paid - covered, withheld]
@@ -135,8 +147,8 @@ pub fn Settled.checks(self, first_line: Int) -> List<Text> {
     )
   }
 
-  missed =
-    @model.record().filter(at => @has(at) and @cents_earned(at) > 0 and @lines_for(at).is_empty())
+  missed = @model.record()
+    .filter(at => @has(at) and @cents_earned(at) > 0 and not @is_covered(at, _ => true))
   if not member.allowances.is_empty() and missed.last() is some(last) {
     days = if missed.size == 1 {
       "1 day ({on(last)})"

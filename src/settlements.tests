@@ -1,6 +1,8 @@
+import ./exports
 import ./fixtures { Files }
+import ./model_tables { Expected, rows_of }
 import ./spans { all_time }
-import ./worlds { Offset, Period, World, on }
+import ./worlds { AllowanceSlip, Leg, Member, Offset, Period, Town, World, on }
 
 test "allowances paid and tax withheld add up to my slips" (world: World, period: Period) {
   span = period.span()
@@ -25,6 +27,75 @@ test "consecutive periods add up to the whole, in every place" (world: World, cu
       == whole.settlement.places
     expect whole.settlement.total.covered <= whole.ledger.total().allowances
   }
+}
+
+type OneOrTwo = Int where 1 <= it <= 2
+type Tens = Int where -2 <= it <= 2
+
+// An allowance line with so few dates and amounts that lines often overlap, or cancel out.
+data Installment { from: OneOrTwo, extra_days: OneOrTwo, paid: Offset, tens: Tens }
+
+// One performer's tour of two towns, on which every day earns an allowance.
+fn paid_by(installments: [Installment]) -> World {
+  allowances = installments.map(line => AllowanceSlip {
+    from: line.from,
+    extra_days: line.extra_days,
+    paid: line.paid,
+    cents: i32(1000 * line.tens),
+  })
+
+  member = Member {
+    home: :east_bay,
+    joins: none,
+    extra_days: none,
+    absences: [],
+    slips: [],
+    allowances,
+    taxes: [],
+  }
+
+  legs = [Town.north_port, Town.south_hill].map(town => Leg {
+    activity: :show,
+    days: 3,
+    town,
+    travels_home: false,
+  })
+
+  World { countings: [:any_part; 3], legs, cast: [member], caps: [], later_rates: [] }
+}
+
+fn settled(installments: [Installment], period: Span) -> Settlement {
+  paid_by(installments).files().statement(period).settlement
+}
+
+test "allowances that are corrected and reversed match the model" (
+  installments: List<Installment>,
+  period: Period,
+) {
+  (world, span) = (paid_by(installments), period.span())
+  expect rows_of(exports.write(:settlement, [world.files().statement(span)]))
+    == Expected(world, 0, span).rows(:settlement).map(row => "P0,{row}")
+}
+
+test "an allowance that's wholly taken back covers nothing from then on" (
+  others: List<Installment>,
+  mistaken: Installment,
+  taken_back: Offset,
+  wait: Offset,
+) {
+  reversal = Installment { ..mistaken, paid: taken_back, tens: -mistaken.tens }
+  so_far = Span { ..all_time, last: on(max(mistaken.paid, taken_back) + wait) }
+  expect settled([reversal] + others + [mistaken], so_far).total.covered
+    == settled(others, so_far).total.covered
+}
+
+test "a later line never changes an earlier period's figures" (
+  installments: List<Installment>,
+  period: Period,
+) {
+  span = period.span()
+  expect settled(installments, span)
+    == settled(installments.filter(line => on(line.paid) <= span.last), span)
 }
 
 test "a jurisdiction whose cities cancel out is listed, but a place that comes to zero isn't" {
