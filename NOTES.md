@@ -10,7 +10,7 @@
 7. An all-clear always tells me which dates it covers, and I'm warned if unrecorded days at home could count toward a limit when I join.
 8. Adding or dropping a city's accents never changes a figure.
 9. My allowances paid and my tax withheld, by place, each add up to my slips to the cent.
-10. No day's allowance is covered twice, however lines overlap. Before rounding to whole dollars, my allowances paid, covered, excess and tax withheld for consecutive periods add up to those for the whole, to the cent.
+10. An allowance that's wholly taken back covers nothing from then on. Net of reversals, no day is covered twice, however lines overlap. Before rounding to whole dollars, my allowances paid, covered, excess and tax withheld for consecutive periods add up to those for the whole, to the cent.
 11. Allowance and tax lines never change my pay received, my first table or any CSV table but `settlement` and `returns`, apart from line numbers and first spellings.
 12. In `returns`, each of my figures for a jurisdiction is a whole number, less than a dollar from the exact one.
 13. Rounding neither loses nor invents a dollar. In `returns`, my earnings, excess and tax withheld each add up to my exact total if that's whole, and otherwise to its nearest dollar.

@@ -36,7 +36,7 @@ The last of those prints:
 
 *Present* doesn't add up across places, since a travel day may count in two. Its total is the number of calendar days.
 
-The second table appears if an allowance or a tax line was paid in the period, and leaves out places whose figures are all zero. *Covered* is what the days that were paid for earned at your rates, and *Excess* is paid less covered, which may be negative. Covered goes by the date of payment, so it can differ from the first table's *Allowances*: here January's slip covers days in December. Tax with no city is only in its jurisdiction's row and the total.
+The second table appears if an allowance or a tax line was paid in the period, and leaves out places whose figures are all zero. *Covered* is what the days that were paid for earned at your rates, and *Excess* is paid less covered, which may be negative. Covered goes by the date of payment, so it can differ from the first table's *Allowances*: here January's slip covers days in December. It's what's covered at the period's end, less what was covered before it began. So it's negative if an earlier period's allowance is taken back, and a reversal never changes an earlier year's figures. Tax with no city is only in its jurisdiction's row and the total.
 
 - `--year`, or `--from` and `--to`, choose days and the allowances that they earn by their date, and every line of a pay slip by the date it was paid. Limits are always checked over the whole record.
 - Only a performer's recorded days count toward a limit: those from their engagement or first absence to their last journey home. With no notice, the statement says `No day limit is near on the recorded days, FIRST to LAST.`, or `No day limit applies.` An absence at home on an earlier or later date extends the record to it.
@@ -52,7 +52,7 @@ The second table appears if an allowance or a tax line was paid in the period, a
   - a salary that has a duty day, but also covers dates that the itinerary doesn't list, other than any before `joined` or after `left`. It's still shared in full among the duty days that are listed
   - rates for a city that the itinerary never names, if they get an allowance in a city of that jurisdiction that has no row of its own, since the two may be one city
   - an allowance line whose dates earned nothing
-  - days that earned an allowance above zero but are in no allowance line, whenever paid, unless the performer has no such line at all
+  - days that earned an allowance above zero but aren't covered once every line is paid, unless the performer has no allowance line at all
   - tax withheld for a jurisdiction where nothing was earned in the period, if it's on the itinerary and isn't their home's
 - The exit code is 0 even if a limit is broken. It's 1 for a mistake in a file, which is named with its line, 2 for a wrong option or a file that can't be read, and 3 if output was lost.
 
@@ -92,7 +92,9 @@ In all of the files, a jurisdiction's cities match whatever their case or accent
 **payslips.csv** has `performer, paid, kind, from, to, amount, city, jurisdiction`, with a row for each item of gross pay, each allowance paid and each tax withheld. Only salaries and fees are earnings. A correction may be negative.
 - A `salary` is shared among the duty days from `from` to `to`. If there are none, it's placed at home.
 - A `fee` stays where the performer was on the date `from`, unless it names a place. It has to name one unless that was a show, rehearsal or rest day.
-- An `allowance` is what the company paid for `from` to `to`, and names no place. It's shared among the cities where those dates earned allowances, in proportion to the amounts earned. If they earned nothing, it's placed at home. Each date's earned allowance is *covered* once, in its own city, when the earliest-paid line that includes it is paid, whatever that line's amount.
+- An `allowance` is what the company paid for `from` to `to`, and names no place. It's shared among the cities where those dates earned allowances, in proportion to the amounts earned. If they earned nothing, it's placed at home.
+  - Lines with the same `from` and `to` *cover* those dates while the ones paid so far add up to more than zero. A date's earned allowance is covered in its own city, and only once, however lines overlap.
+  - **Reverse an allowance with its own `from` and `to`.** If it's taken back under other dates, such as a week at a time, it still covers its days, with no warning. So does one that has even a cent left.
 - A `tax` is an amount withheld. It needs a jurisdiction, may name a city, and stays whole there, wherever the performer was. Its `from` and optional `to` place nothing. **Give a national tax its own jurisdiction,** such as `US`, with a standard row in rules.csv.
 
 **rules.csv** has `jurisdiction, city, from, counting, daily_allowance, travel_allowance`.
@@ -117,7 +119,7 @@ These are proved for any tour, performer and period. The proofs begin after the 
 - **An allowance** is earned on just the days described above, in the right place, and at the daily or travel rate as described. No date earns two, and the home city pays none. Choosing the row of rules.csv that gives the rates is only tested.
 - **The first table** has one line for each place with a day, earnings or an allowance. A line counts all that belongs there, once, and nothing else. Presence follows that jurisdiction's way of counting.
 - **Allowances paid and tax withheld** each add up to the period's slips, to the cent, both by city and by jurisdiction. A tax stays whole in the place that it names. Each city's share of an allowance line is less than a cent from exact. If the line's dates earned nothing, it all goes home.
-- **No day is covered twice.** Its allowance is covered in its own city, in the period when the first line that includes it was paid.
+- **Net of reversals, no day is covered twice.** Its allowance is covered in its own city, and just while the lines paid so far for some dates that include it add up to more than zero. So an allowance that's wholly taken back under the same dates covers nothing from then on. A period has what's covered at its end, less what was before it began.
 - **Two consecutive periods add up** to the whole, in each city's allowances paid, covered and tax withheld, and in each tax with no city. That's in cents, and not in a return's whole dollars.
 - **Returns** add up to the pay received, the total excess and the tax withheld, each to its nearest dollar. Each jurisdiction in the second table has one return, in the same order, unless all three figures are 0.00. Each figure is less than a dollar from that table's.
 - **No limit is missed on the recorded days.** Every limit that applies is checked in the window that ends on each date. Each window at or above the warning level is in a notice that doesn't understate it, and the date of each breach is given. A limit counts only recorded days, and only in the jurisdictions that it names, so one for `US` counts no day in `US-NY`.

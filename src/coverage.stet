@@ -6,7 +6,7 @@ import ./payslips { SlipLine }
 import ./places { Place }
 import ./spans { Span }
 
-// The part of an allowance line that falls to one place.
+// The part of what was paid, or covered, that falls to one place.
 pub data Portion { place: Place, amount: Money }
 
 spec fn cents_earned(days: [Allowance]) -> Int { days.sum(allowance => allowance.amount.units) }
@@ -25,15 +25,27 @@ spec fn are_fair(portions: [Portion], paid: Money, due: [Allowance]) -> Bool {
     })
 }
 
-spec fn includes(line: SlipLine, date: Date) -> Bool {
-  line.item is :allowance(dates) and dates.first <= date <= dates.last
+spec fn cents_kept(dates: Span, lines: [SlipLine]) -> Int {
+  lines.sum(line => if line.item == :allowance(dates) { line.amount.units } else { 0 })
 }
 
-// Whether a line that includes `date` was paid in `period`, and none was paid before it.
-pub spec fn is_covered_in(period: Span, date: Date, lines: [SlipLine]) -> Bool {
-  (any line in lines {
-    includes(line, date) and period.first <= line.paid <= period.last
-  }) and not (any line in lines { includes(line, date) and line.paid < period.first })
+// Whether the allowance lines for some run of dates that includes `date` add up to more than zero.
+spec fn is_covered(date: Date, lines: [SlipLine]) -> Bool {
+  any line in lines {
+    line.item is :allowance(dates)
+      and dates.first <= date <= dates.last
+      and cents_kept(dates, lines) > 0
+  }
+}
+
+spec fn cents_covered_by(lines: [SlipLine], day: Allowance) -> Int {
+  if is_covered(day.date, lines) { day.amount.units } else { 0 }
+}
+
+// What's covered of a day's allowance at the end of `period`, less what was before it began.
+pub spec fn cents_covered_in(period: Span, day: Allowance, lines: [SlipLine]) -> Int {
+  cents_covered_by(lines.filter(line => line.paid <= period.last), day)
+    - cents_covered_by(lines.filter(line => line.paid < period.first), day)
 }
 
 pub fn earns_anything(dates: Span, earned: [Allowance]) -> Bool {
@@ -77,53 +89,77 @@ fn split(amount: Money, due: [Allowance]) -> List<Portion> {
   List.filled_by(stays.size, i => Portion { place: stays[i].key, amount: amounts[i] })
 }
 
-// The allowances whose earliest-paid line was paid in `period`, whenever they were earned.
-pub fn covered(earned: [Allowance], lines: [SlipLine], period: Span) -> List<Allowance> {
-  claim result == earned.filter(allowance => is_covered_in(period, allowance.date, lines))
+// What the lines paid in `period` cover of each allowance, whenever it was earned. That's negative
+// if they take back what had covered it.
+pub fn covered(earned: [Allowance], lines: [SlipLine], period: Span) -> List<Portion> {
+  claim result.size == earned.size
+  claim every i, day in earned {
+    result[i].place == day.place and result[i].amount.units == cents_covered_in(period, day, lines)
+  }
 
-  allowance_lines = lines.filter(line => line.item is :allowance(_))
-  earned.filter(
-    allowance => first_paid(allowance.date, allowance_lines) is some(paid) and period.has(paid)
-  )
+  before = covered_dates(lines.filter(line => line.paid < period.first))
+  after = covered_dates(lines.filter(line => line.paid <= period.last))
+  earned.map(day => Portion {
+    place: day.place,
+    amount: amount_within(after, day) - amount_within(before, day),
+  })
 }
 
-// The allowances above zero that no line includes. A performer with no allowance line has none.
+// The allowances above zero that aren't covered once every line is paid. A performer with no
+// allowance line has none.
 pub fn uncovered(earned: [Allowance], lines: [SlipLine]) -> List<Allowance> {
-  allowance_lines = lines.filter(line => line.item is :allowance(_))
-  if allowance_lines.is_empty() { return [] }
-  earned.filter(
-    allowance => allowance.amount > 0 and first_paid(allowance.date, allowance_lines) is none
-  )
+  if not lines.any(line => line.item is :allowance(_)) { return [] }
+
+  kept = covered_dates(lines)
+  earned.filter(day => amount_within(kept, day) < day.amount)
 }
 
-// Returns none if no allowance line includes `date`.
-fn first_paid(date: Date, lines: [SlipLine]) -> Date? {
-  claim if result is some(paid) {
-    any line in lines { includes(line, date) and line.paid == paid }
+fn amount_within(runs: [Span], day: Allowance) -> Money {
+  if runs.any(dates => dates.has(day.date)) { day.amount } else { 0 }
+}
+
+// The runs of dates that have some allowance left after their corrections.
+fn covered_dates(lines: [SlipLine]) -> List<Span> {
+  claim every date: Date {
+    is_covered(date, lines) == any dates in result { dates.first <= date <= dates.last }
   }
 
-  claim every line in lines {
-    if includes(line, date) { result is some(paid) and paid <= line.paid }
-  }
-
-  var first: Date? = none
-  for line in lines {
-    if line.item is :allowance(dates) and dates.has(date) {
-      first = min(first else line.paid, line.paid)
+  var kept = Map<Span, Money>()
+  for at, line in lines {
+    invariant every dates: Span {
+      (kept.get(dates)?.units else 0) == cents_kept(dates, lines[..at])
     }
+
+    if line.item is :allowance(dates) { kept.get_or_insert(dates, 0) += line.amount }
   }
 
-  first
+  kept.retain((_, amount) => amount > 0)
+  kept.keys()
 }
 
+// Net of reversals, the periods so far have covered a day once or not at all. Any number of them
+// can be joined into these two, by `covering_adds_up`.
 pub proof fn no_day_is_covered_twice(
-  earned: [Allowance],
+  day: Allowance,
   lines: [SlipLine],
   earlier: Span,
   later: Span,
 ) {
-  require earned.all_distinct(allowance => allowance.date), earlier.last < later.first
-  claim (covered(earned, lines, earlier) + covered(earned, lines, later)).all_distinct(
-    allowance => allowance.date
-  )
+  require every line in lines { earlier.first <= line.paid }
+  require later.first.day_number() == earlier.last.day_number() + 1
+
+  spec net = cents_covered_in(earlier, day, lines) + cents_covered_in(later, day, lines)
+  claim net == 0 or net == day.amount.units
+
+  covering_adds_up(day, lines, earlier, later)
+}
+
+pub proof fn covering_adds_up(day: Allowance, lines: [SlipLine], earlier: Span, later: Span) {
+  require later.first.day_number() == earlier.last.day_number() + 1
+  claim cents_covered_in(earlier, day, lines) + cents_covered_in(later, day, lines)
+    == cents_covered_in(Span { first: earlier.first, last: later.last }, day, lines)
+
+  prove every line in lines { (line.paid <= earlier.last) == (line.paid < later.first) }
+  prove lines.filter(line => line.paid <= earlier.last)
+    == lines.filter(line => line.paid < later.first)
 }

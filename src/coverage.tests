@@ -47,17 +47,24 @@ test "a line whose dates earned nothing is whole at home" {
   expect portions(50, "2027-03-01", "2027-03-09", there_and_back(0)) == ["New York 50.00"]
 }
 
-test "a date is covered when its earliest-paid line is, whatever that line's amount" {
+test "a date is covered from when a line above zero is paid for it, and only once" {
+  (amount, in_2026, in_2027) = each(
+    ("175", "31 1", "30 2"),
+    ("0.01", "31 1", "30 2"),
+    ("0", "", "30 31 1 2"),
+    ("-175", "", "30 31 1 2"),
+  )
   files = Files {
     payslips: """
       Ann,2027-01-07,allowance,2026-12-30,2027-01-02,350,,
-      Ann,2026-12-24,allowance,2026-12-31,2027-01-01,{each("175", "0", "-175")},,
+      Ann,2026-12-24,allowance,2026-12-31,2027-01-01,{amount},,
       Ann,2026-12-01,tax,2026-12-26,2027-01-05,10,,UK
       """,
   }
 
   (period, days) =
-    each((calendar_year(2026), "31 1"), (calendar_year(2027), "30 2"), (all_time, "30 31 1 2"))
-  found = covered(files.statement().ledger.allowances, files.tour().slip_lines[0], period)
-  expect found.map(allowance => "{allowance.date.day}").join(" ") == days
+    each((calendar_year(2026), in_2026), (calendar_year(2027), in_2027), (all_time, "30 31 1 2"))
+  earned = files.statement().ledger.allowances
+  expect covered(earned, files.tour().slip_lines[0], period).map(portion => portion.amount.units)
+    == earned.map(day => if days.words().has("{day.date.day}") { day.amount.units } else { 0 })
 }

@@ -175,7 +175,7 @@ test "rates aren't unused just because the itinerary has other accents" {
 }
 
 test "a day that no allowance line includes is pointed out in its own year" {
-  payslips = "{whole_tour}Ann,2028-01-07,allowance,2026-12-28,2027-01-02,0,,"
+  payslips = "{whole_tour}Ann,2028-01-07,allowance,2026-12-28,2027-01-02,0.01,,"
   expect asked(payslips, calendar_year(2026))
     == ["Check: no allowance line covers 1 day (2026-12-27), worth 50.00."]
   expect asked(payslips, calendar_year(2027))

@@ -1,6 +1,6 @@
 // Sets the allowances that were paid and the tax that was withheld beside earnings, by place.
 import ./allowances { Allowance }
-import ./coverage
+import ./coverage { Portion }
 import ./money { Money }
 import ./payslips { SlipLine }
 import ./places { Area, Place }
@@ -61,9 +61,12 @@ spec fn cents_withheld(line: SlipLine, area: Area) -> Int {
   if line.item is :tax(_, named) and named == area { line.amount.units } else { 0 }
 }
 
-spec fn cents_earned(day: Allowance, area: Area) -> Int {
-  is_there = day.place.jurisdiction == area.jurisdiction and day.place.city == area.city
-  if is_there { day.amount.units } else { 0 }
+spec fn cents_covered(day: Allowance, area: Area, lines: [SlipLine], period: Span) -> Int {
+  if is_in(day.place, area) { coverage.cents_covered_in(period, day, lines) } else { 0 }
+}
+
+spec fn is_in(place: Place, area: Area) -> Bool {
+  place.jurisdiction == area.jurisdiction and place.city == area.city
 }
 
 spec fn cents_shared(line: SlipLine, area: Area, earned: [Allowance], home: Place) -> Int {
@@ -83,10 +86,7 @@ pub spec fn adds_up(
   total.allowances_paid.units
       == paid_in(period, lines).sum(line => cents_on(line, :allowances_paid))
     and total.withheld.units == paid_in(period, lines).sum(line => cents_on(line, :withheld))
-    and total.covered.units
-      == earned
-        .filter(day => coverage.is_covered_in(period, day.date, lines))
-        .sum(day => day.amount.units)
+    and total.covered.units == earned.sum(day => coverage.cents_covered_in(period, day, lines))
     and (every column: Column {
       cents_of(places, column) == cents(total, column)
         and cents_of(jurisdictions, column) == cents(total, column)
@@ -102,13 +102,13 @@ pub spec fn is_placed(
   home: Place,
   period: Span,
 ) -> Bool {
-  covered = earned.filter(day => coverage.is_covered_in(period, day.date, lines))
   every area: Area {
     cents_in(area, settlement.places, :allowances_paid)
         == paid_in(period, lines).sum(line => cents_shared(line, area, earned, home))
       and cents_in(area, settlement.places, :withheld)
         == paid_in(period, lines).sum(line => cents_withheld(line, area))
-      and cents_in(area, settlement.places, :covered) == covered.sum(day => cents_earned(day, area))
+      and cents_in(area, settlement.places, :covered)
+        == earned.sum(day => cents_covered(day, area, lines, period))
   }
 }
 
@@ -169,7 +169,7 @@ fn earnings_entries(cities: [Line]) -> List<Balance> {
   })
 }
 
-fn covered_entries(days: [Allowance]) -> List<Balance> {
+fn covered_entries(days: [Portion]) -> List<Balance> {
   claim every column: Column {
     cents_of(result, column)
       == if column == :covered { days.sum(day => day.amount.units) } else { 0 }
@@ -178,11 +178,17 @@ fn covered_entries(days: [Allowance]) -> List<Balance> {
   claim every area: Area {
     every column: Column {
       cents_in(area, result, column)
-        == if column == :covered { days.sum(day => cents_earned(day, area)) } else { 0 }
+        == if column == :covered {
+          days.sum(day => if is_in(day.place, area) { day.amount.units } else { 0 })
+        } else {
+          0
+        }
     }
   }
 
-  days.map(day => Balance { area: day.place.area(), amounts: Amounts { covered: day.amount } })
+  days
+    .filter(day => day.amount != 0)
+    .map(day => Balance { area: day.place.area(), amounts: Amounts { covered: day.amount } })
 }
 
 fn paid_entries(lines: [SlipLine], earned: [Allowance], home: Place) -> List<Balance> {
@@ -324,9 +330,10 @@ pub proof fn periods_add_up(
 
   prove every line in lines { (line.paid <= earlier.last) == (line.paid < later.first) }
   prove every day in earned {
-    Int(coverage.is_covered_in(earlier, day.date, lines))
-        + Int(coverage.is_covered_in(later, day.date, lines))
-      == Int(coverage.is_covered_in(both, day.date, lines))
+    coverage.cents_covered_in(earlier, day, lines) + coverage.cents_covered_in(later, day, lines)
+      == coverage.cents_covered_in(both, day, lines)
+  } by {
+    coverage.covering_adds_up(day, lines, earlier, later)
   }
 
   prove cents_in(area, first.places, :allowances_paid)

@@ -53,6 +53,15 @@ grep -qx "Check: rules.csv, line 3 has rates for NYC (US-NY), which isn't on the
 edited limits.csv '2s/.*/US stay,US,any_part,5,365,4,visitors/' > out
 [ "$(grep -c '^Check: no day can count toward US stay, as nobody' out)" = 3 ]
 
+# An allowance that's taken back in December and paid again in January is in January's return.
+cp "$example"/*.csv .
+echo 'Ada Okafor,2026-12-28,allowance,2026-12-07,2026-12-20,-595.00,,' >> payslips.csv
+echo 'Ada Okafor,2027-01-07,allowance,2026-12-07,2026-12-20,595.00,,' >> payslips.csv
+"$PROGRAM" . --year 2026 --csv returns > out 2> err
+grep -qx 'Ada Okafor,US-MA,2044,0,102' out
+"$PROGRAM" . --year 2027 --csv returns > out 2> err
+grep -qx 'Ada Okafor,US-MA,0,55,0' out
+
 # A mistake in any file stops the run before a figure is printed.
 cp "$example"/*.csv .
 echo 'Nobody,2027-01-07,fee,2026-12-31,,1,,' >> payslips.csv
