@@ -1019,3 +1019,47 @@ test "next year's reversal uncovers days in that year, unless another line has t
     }
   })
 }
+
+test "lines that are paid over 300 days from their dates are pointed out, in any year"
+    with scenarios {
+  payslips = """
+    Ada,2027-01-07,salary,2026-12-28,2027-01-03,1400.00,,
+    Ada,2026-01-07,salary,2026-12-28,2027-01-03,700.00,,
+    Ada,2027-01-07,tax,2026-01-02,,50.00,,US
+    Ada,2027-10-25,fee,2026-12-29,,100.00,,
+    Ada,2027-10-26,fee,2026-12-29,,100.00,,
+    """
+  with_tour(Files { ..new_year_week, payslips }, () => {
+    expect run_command("tour --year 2027") == printed("""
+      == Ada ==
+      Home: New York (US-NY)
+      Period: 2027-01-01 to 2027-12-31
+      Days: 2 show, 1 travel
+      Pay received: 1,600.00
+
+      Place       Present  Duty    Salary    Fees  Earnings  Allow. days  Allowances
+      CA-ON             2     2    600.00    0.00    600.00            3      209.00
+        Toronto         2     2    600.00    0.00    600.00            3      209.00
+      US-MA             0     0    600.00  200.00    800.00            0        0.00
+        Boston          0     0    600.00  200.00    800.00            0        0.00
+      US-NY             1     1    200.00    0.00    200.00            0        0.00
+        New York        1     1    200.00    0.00    200.00            0        0.00
+      Total             3     3  1,400.00  200.00  1,600.00            3      209.00
+
+      Place       Earnings  Allow. paid  Covered  Excess  Withheld
+      CA-ON         600.00         0.00     0.00    0.00      0.00
+        Toronto     600.00         0.00     0.00    0.00      0.00
+      US              0.00         0.00     0.00    0.00     50.00
+      US-MA         800.00         0.00     0.00    0.00      0.00
+        Boston      800.00         0.00     0.00    0.00      0.00
+      US-NY         200.00         0.00     0.00    0.00      0.00
+        New York    200.00         0.00     0.00    0.00      0.00
+      Total       1,600.00         0.00     0.00    0.00     50.00
+
+      No day limit applies.
+      Check: payslips.csv, line 3 is paid on 2026-01-07, but runs from 2026-12-28.
+      Check: payslips.csv, line 4 is paid on 2027-01-07, but runs from 2026-01-02.
+      Check: payslips.csv, line 6 is paid on 2027-10-26, but runs from 2026-12-29.
+      """)
+  })
+}
