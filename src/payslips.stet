@@ -46,6 +46,13 @@ pub fn Work.span(self) -> Span {
   }
 }
 
+pub fn Item.span(self) -> Span {
+  match self {
+    :pay(work) => work.span()
+    :allowance(dates) | :tax(dates, _) => dates
+  }
+}
+
 data PayRow is csv.Csv {
   performer: Text,
   paid: Date,

@@ -28,6 +28,7 @@ pub type Query =
   | no_allowance(Source)
   | uncovered_days(count: Int, between: Span, worth: Money)
   | tax_without_earnings(jurisdiction: Text, withheld: Money)
+  | misdated(Source, paid: Date, from: Date)
 
 // Whether each limit that misses a day at home is pointed out, with the record's first date.
 pub spec fn tell_of_undercounts(
@@ -76,6 +77,15 @@ pub spec fn tell_of_uncounted_fees(
   }
 }
 
+// Whether each line that's paid more than 300 days from its first date is pointed out.
+pub spec fn tell_of_misdated_lines(found: [Query], lines: [SlipLine]) -> Bool {
+  every line in lines {
+    from = line.item.span().first
+    -300 <= line.paid.day_number() - from.day_number() <= 300
+      or found.has(:misdated(line.source, line.paid, from))
+  }
+}
+
 // `position` is the performer's place in the cast, `record` and `earned` are all of their days and
 // allowances, and `settlement` is for `period`.
 pub fn find(
@@ -90,6 +100,7 @@ pub fn find(
   claim tell_of_undercounts(result, tour.limits, tour.cast.performers[position], record[0].date)
   claim tell_of_idle_limits(result, tour, home)
   claim tell_of_uncounted_fees(result, tour.slip_lines[position], record, tour.limits, home)
+  claim tell_of_misdated_lines(result, tour.slip_lines[position])
 
   performer = tour.cast.performers[position]
   lines = tour.slip_lines[position]

@@ -1,8 +1,9 @@
 import ./fixtures { Files }
 import ./money { Money }
+import ./payslips { PayKind }
 import ./report
 import ./spans { all_time, calendar_year }
-import ./worlds { Slip, offsets, on }
+import ./worlds { Period, Slip, offsets, on }
 
 fn asked(payslips: Str, period: Span = all_time) -> List<Text> {
   report.remarks(Files { payslips }.statement(period))
@@ -204,4 +205,27 @@ test "tax without earnings is pointed out, unless it's national, for home or ref
   expect report.remarks(files.statement()) == []
   expect report.remarks(files.statement(calendar_year(2028)))
     == ["Check: 1,200.00 was withheld for UK, where nothing was earned."]
+}
+
+type Gap = Int where 298 <= it <= 303
+
+data DistantLine { kind: PayKind, gap: Gap, is_early: Bool }
+
+test "just the lines paid over 300 days from their first date come last, in file order" (
+  lines: List<DistantLine>,
+  period: Period,
+) {
+  var payslips = "", expected = List<Text>()
+  for at, line in lines {
+    paid = on(if line.is_early { -line.gap } else { line.gap })
+    last = on(if line.kind == :fee { 0 } else { 6 })
+    place = if line.kind is :fee | :tax { "Boston,MA" } else { "," }
+    payslips += "Ann,{paid},{line.kind.name},{on(0)},{last},10,{place}\n"
+    if line.gap > 300 {
+      expected.push("Check: payslips.csv, line {at + 2} is paid on {paid}, but runs from {on(0)}.")
+    }
+  }
+
+  remarks = asked(payslips, period.span())
+  expect remarks == remarks.filter(remark => not remark.contains("is paid on")) + expected
 }

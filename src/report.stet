@@ -164,5 +164,6 @@ fn describe_query(query: Query) -> Text {
       "no allowance line covers {count.with_noun("day")} ({between}), worth {figure(worth)}."
     :tax_without_earnings(jurisdiction, withheld) =>
       "{figure(withheld)} was withheld for {jurisdiction}, where nothing was earned."
+    :misdated(source, paid, from) => "{source} is paid on {paid}, but runs from {from}."
   }
 }

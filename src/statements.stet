@@ -140,6 +140,9 @@ pub fn prepare(tour: Tour, position: Size, period: Span) -> Statement {
     home,
   )
 
+  // Nor does it hide a line whose year may be mistyped.
+  claim queries.tell_of_misdated_lines(result.queries, tour.slip_lines[position])
+
   performer = tour.cast.performers[position]
   lines = tour.slip_lines[position]
   record = days.classify(performer, tour.itinerary)
