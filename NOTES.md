@@ -14,7 +14,7 @@
 11. Allowance and tax lines never change my pay received, my first table or any CSV table but `settlement` and `returns`, apart from line numbers and first spellings.
 12. In `returns`, each of my figures for a jurisdiction is a whole number, less than a dollar from the exact one.
 13. Rounding neither loses nor invents a dollar. In `returns`, my earnings, excess and tax withheld each add up to my exact total if that's whole, and otherwise to its nearest dollar.
-14. Whatever period I choose, I'm told of a limit that can count no day, and an uncounted fee where a limit applies.
+14. Whatever period I choose, I'm told of a limit that can count no day, an uncounted fee where a limit applies, and a line that's paid more than 300 days from its `from`.
 
 ## Other rules
 - A day has a start and an end, and places passed through aren't counted. Its duty counts where it ends. So does a fee that names no place, even on a rest day that began elsewhere. For a matinee followed by a night journey, list the travel on the next day.

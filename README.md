@@ -54,6 +54,7 @@ The second table appears if an allowance or a tax line was paid in the period, a
   - an allowance line whose dates earned nothing
   - days that earned an allowance above zero but aren't covered once every line is paid, unless the performer has no allowance line at all
   - tax withheld for a jurisdiction where nothing was earned in the period, if it's on the itinerary and isn't their home's
+  - whatever the period, each line of any kind whose `paid` is more than 300 days before or after its `from`, since its year may be mistyped. This can't catch a wrong year in `to` alone, the same wrong year in both `paid` and `from`, or any mistake that leaves those two within 300 days
 - The exit code is 0 even if a limit is broken. It's 1 for a mistake in a file, which is named with its line, 2 for a wrong option or a file that can't be read, and 3 if output was lost.
 
 ## Returns in whole dollars

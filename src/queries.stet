@@ -15,6 +15,9 @@ import ./sheets { Source }
 import ./spans { Span }
 import ./tour { Tour }
 
+// A line that's paid further than this from its first date may have the wrong year.
+const max_days_from_payment = 300
+
 pub type Query =
   | no_duty_days(Source)
   | fee_elsewhere(Source, venue: Place)
@@ -105,15 +108,16 @@ pub fn find(
   performer = tour.cast.performers[position]
   lines = tour.slip_lines[position]
   allowed = earned.filter(allowance => period.has(allowance.date))
-  check_pay(lines, record, tour.limits, performer.home, period)
-    + check_record(performer, record[0].date, tour)
-    + payslips.payments(lines)
+  about_pay = check_pay(lines, record, tour.limits, performer.home, period)
+  about_record = check_record(performer, record[0].date, tour)
+  about_period = payslips.payments(lines)
       .filter(payment => period.has(payment.paid))
       .filter_map(payment => check_listed(payment, performer, record, tour.itinerary.span))
     + check_rates(allowed, tour)
     + check_allowance_lines(lines, earned, period)
     + check_covered(allowed, lines)
     + check_taxes(settlement, performer.home, tour)
+  about_pay + about_record + about_period + check_dates(lines)
 }
 
 // `lines` and `record` are all that the performer has, since a slip that's paid after `period`
@@ -269,6 +273,21 @@ fn check_taxes(settlement: Settlement, home: Place, tour: Tour) -> List<Query> {
     if amounts.withheld <= 0 or amounts.earnings != 0 or name == home.jurisdiction { continue }
     if tour.itinerary.jurisdictions().has(name) {
       queries.push(:tax_without_earnings(name, amounts.withheld))
+    }
+  }
+
+  queries
+}
+
+// A wrong year can move a line out of the reported period, so these don't depend on it.
+fn check_dates(lines: [SlipLine]) -> List<Query> {
+  claim tell_of_misdated_lines(result, lines)
+
+  var queries = List<Query>()
+  for line in lines {
+    from = line.item.span().first
+    if time.days_between(from, line.paid).abs() > max_days_from_payment {
+      queries.push(:misdated(line.source, line.paid, from))
     }
   }
 

@@ -146,8 +146,10 @@ test "a limit that can count no day comes between undercounted ones and an early
 }
 
 test "a salary for all of time has all but the tour's eleven days unlisted" {
-  expect asked("Ann,2027-01-07,salary,0000-01-01,9999-12-31,9000,,")
-    == ["Check: payslips.csv, line 2 covers 3,652,414 days that the itinerary doesn't list."]
+  expect asked("Ann,2027-01-07,salary,0000-01-01,9999-12-31,9000,,") == [
+    "Check: payslips.csv, line 2 covers 3,652,414 days that the itinerary doesn't list.",
+    "Check: payslips.csv, line 2 is paid on 2027-01-07, but runs from 0000-01-01.",
+  ]
 }
 
 test "unused rates are listed in their file's order, with their first row's spelling" {
@@ -177,11 +179,12 @@ test "rates aren't unused just because the itinerary has other accents" {
 
 test "a day that no allowance line includes is pointed out in its own year" {
   payslips = "{whole_tour}Ann,2028-01-07,allowance,2026-12-28,2027-01-02,0.01,,"
+  late = "Check: payslips.csv, line 3 is paid on 2028-01-07, but runs from 2026-12-28."
   expect asked(payslips, calendar_year(2026))
-    == ["Check: no allowance line covers 1 day (2026-12-27), worth 50.00."]
+    == ["Check: no allowance line covers 1 day (2026-12-27), worth 50.00.", late]
   expect asked(payslips, calendar_year(2027))
-    == ["Check: no allowance line covers 2 days (2027-01-03 to 2027-01-04), worth 175.00."]
-  expect asked(payslips, calendar_year(2028)) == []
+    == ["Check: no allowance line covers 2 days (2027-01-03 to 2027-01-04), worth 175.00.", late]
+  expect asked(payslips, calendar_year(2028)) == [late]
 }
 
 test "a day whose allowance is 0.00 needs no line, and doesn't place one" {
@@ -202,9 +205,12 @@ test "tax without earnings is pointed out, unless it's national, for home or ref
     cells => "Ann,2028-01-07,tax,2026-12-26,,{cells}\n"
   )
   files = Files { more_rules: "US,,,any_part,0,0", payslips: whole_tour + taxes.join("") }
-  expect report.remarks(files.statement()) == []
+  late = offsets(3, 7).map(
+    line => "Check: payslips.csv, line {line} is paid on 2028-01-07, but runs from 2026-12-26."
+  )
+  expect report.remarks(files.statement()) == late
   expect report.remarks(files.statement(calendar_year(2028)))
-    == ["Check: 1,200.00 was withheld for UK, where nothing was earned."]
+    == ["Check: 1,200.00 was withheld for UK, where nothing was earned."] + late
 }
 
 type Gap = Int where 298 <= it <= 303
