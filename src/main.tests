@@ -1063,3 +1063,21 @@ test "lines that are paid over 300 days from their dates are pointed out, in any
       """)
   })
 }
+
+test "a Turkish name matches its own capitals, in the files and in --performer" with scenarios {
+  files = Files {
+    ..new_year_week,
+    cast: "Ada,New York,US-NY,,\nElif Yılmaz,New York,US-NY,,",
+    absences: "elif yilmaz,2026-12-29,2026-12-30,sick,,",
+    payslips: "{new_year_salary}\nELİF YILMAZ,2027-01-07,salary,2026-12-28,2027-01-03,1000.00,,",
+  }
+
+  with_tour(files, () => {
+    expect run_command("tour --performer 'ELİF YILMAZ' --csv returns") == printed("""
+      {returns_header}
+      Elif Yılmaz,CA-ON,600,0,0
+      Elif Yılmaz,US-MA,200,0,0
+      Elif Yılmaz,US-NY,200,0,0
+      """)
+  })
+}
