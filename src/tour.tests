@@ -1,5 +1,6 @@
 import random
 import ./fixtures { Files, refusal }
+import ./returns
 import ./spans { all_time }
 import ./totals { Figures }
 import ./worlds { World }
@@ -93,6 +94,54 @@ test "a city's accents change no figure, in whichever files they're typed" (
     expect lines.map(line => "{line}").sorted() == plain_lines.map(line => "{line}").sorted()
     expect peaks == plain_peaks
   }
+}
+
+table LetterI     | typed: Str {
+  small           | "i"
+  capital         | "I"
+  dotless         | "ı"
+  dotted_capital  | "İ"
+  capital_and_dot | "I\u{307}"
+  small_and_dot   | "i\u{307}"
+}
+
+// A tour in which `word` is a performer and a jurisdiction, and `again` is how the other files
+// refer to both.
+fn named(word: Str, again: Str) -> Files {
+  Files {
+    more_rules: "{word},,,midnight,1,1\n{again},Van,,,2,2",
+    itinerary: "2027-03-01,,show,Van,{again}",
+    cast: "{word},Kars,{again},,",
+    absences: "{again},2027-03-02,,leave,Van,{again}",
+    payslips: "{again},2027-03-04,tax,2027-03-01,,5,,{again}",
+    limits: "Stay,{again},midnight,1,9,1,everyone",
+  }
+}
+
+test "I, i, İ and ı are one letter in every file, even under another accent" {
+  accent = each("", "\u{301}", "\u{323}")
+  word = "Ş{each(LetterI.all).typed}{accent}k"
+  again = "ş{each(LetterI.all).typed}{accent}K"
+  expect named(word, again).statement() == named(word, word).statement()
+}
+
+test "other accents on an i, and dots on other letters, make another name" {
+  (word, other) =
+    each(("Ali", "Alí"), ("Alı", "Alî"), ("İz", "İż"), ("Ai Z", "Ai Ż"), ("Çelik", "CELİK"))
+  files = Files { cast: "{word},Boston,MA,,\n{other},Boston,MA,," }
+  expect files.tour().cast.find(other) == 1
+}
+
+test "matching İ and ı with i doesn't change which return gets a tied dollar" {
+  (first, second) = each(("Konya", "Kırşehir"), ("Izola", "İstanbul"))
+  files = Files {
+    more_rules: "{second},,,midnight,1,1\n{first},,,midnight,1,1",
+    payslips: [second, first].map(name => "Ann,2027-01-07,tax,2026-12-26,,0.40,,{name}").join("\n"),
+  }
+
+  expect returns.fill_in(files.statement().settlement)
+      .map(filed => "{filed.jurisdiction} {filed.withheld}")
+    == ["{first} 1", "{second} 0"]
 }
 
 test "a name that only looks blank is refused like one that is" {
