@@ -24,6 +24,7 @@
 - A performer's record begins at home. If its last night is away, one more day is added for the journey back, which counts only as presence.
 - An absence in a layoff, or outside the engagement, changes only where the performer is. Days between it and the engagement are spent at home.
 - Names are matched whatever their case, the kind or amount of space around their words, and any invisible characters. One with nothing visible is blank. They're shown as they were first spelled.
+- Places are listed in the order of their lower-case characters in Unicode. There `İ` and `ı` aren't `i`, so Konya comes before Kırşehir.
 - A city's accents include strokes, so Łódź is Lodz and Tromsø is Tromso. Letters that are written out, as in Koeln for Köln or Aero for Ærø, and other punctuation make another spelling.
 - In the check for unused rates, a city has a row of its own even if that row's rates haven't begun, and an allowance of 0.00 counts as one.
 - Travelling from leave to rejoin the company earns an allowance.

@@ -78,6 +78,8 @@ The folder holds six CSV files in UTF-8. Start from those in example/. Each need
 
 In all of the files, a jurisdiction's cities match whatever their case or accents, so Montreal is Montréal. Accents count in other names. Any other spelling is a different city: NYC isn't New York. **Spell a home as the itinerary does,** or the performer gets allowances there, with no warning.
 
+Wherever names are matched, `--performer` included, `I`, `i`, `İ` and `ı` are one letter. So `AYŞE YILMAZ` is Ayşe Yılmaz, though `AYSE YILMAZ` isn't. Two names that differ only in those letters can't be told apart, and a cast with both is refused.
+
 **itinerary.csv** has `from, to, activity, city, jurisdiction`, and lists every date of the tour once. A blank `to` means one day. The place is *where each day ends*, so a travel row names its destination, or is blank if everyone goes home. A layoff has no place, and is spent at home. List future dates too, to hear of a limit in advance. Keep last year's, since windows and pay slips reach back into them.
 
 | Kind of day | Duty day | Allowance |

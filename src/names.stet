@@ -2,9 +2,27 @@
 import text_search
 import unicode
 
+const dot_above = '\u{307}'
+
 // Two names have the same key if they differ only in case, in the kind or amount of space around
-// their words, or by invisible characters.
+// their words, or by invisible characters. I, i, İ and ı are one letter, since Turkish pairs them
+// differently from other languages.
 pub fn key(name: Str) -> Text {
+  lower = sort_key(name)
+  if lower.is_ascii() { return lower }
+
+  // An İ is now an i and a dot, which may follow its other accents.
+  var merged = "", is_on_i = false
+  for character in unicode.nfd(lower).replace("ı", "i").chars {
+    if unicode.category(character) != :nonspacing_mark { is_on_i = character == 'i' }
+    if not (is_on_i and character == dot_above) { merged.push_char(character) }
+  }
+
+  unicode.nfc(merged)
+}
+
+// Like `key`, but İ and ı keep their own places in the order of names.
+pub fn sort_key(name: Str) -> Text {
   var visible = ""
   for character in name.chars {
     if not unicode.is_default_ignorable(character) { visible.push_char(character) }

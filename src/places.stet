@@ -15,4 +15,6 @@ pub data Area { jurisdiction: Text, city: Text? }
 pub fn Place.area(self) -> Area { Area { jurisdiction: @jurisdiction, city: @city } }
 
 // The order is alphabetical, with a jurisdiction before its cities.
-pub fn Area.sort_key(self) -> (Text, Text) { (names.key(@jurisdiction), names.key(@city else "")) }
+pub fn Area.sort_key(self) -> (Text, Text) {
+  (names.sort_key(@jurisdiction), names.sort_key(@city else ""))
+}
