@@ -128,14 +128,15 @@ These are proved for any tour, performer and period. The proofs begin after the 
 - **No limit is missed on the recorded days.** Every limit that applies is checked in the window that ends on each date. Each window at or above the warning level is in a notice that doesn't understate it, and the date of each breach is given. A limit counts only recorded days, and only in the jurisdictions that it names, so one for `US` counts no day in `US-NY`.
 - **No notice is a false alarm.** Its limit applies, all of its dates are at or above the warning level, and its peak and any breach are real.
 - **An all-clear** has the record's first and last dates, and `No day limit applies` is true. There's a warning if a limit's window on the first day of the engagement would count days at home from before the record. That it's given at no other time is only tested.
+- **No period hides** a limit that applies but names only jurisdictions where nobody ever is, a fee under a limit that applies on a day that isn't recorded in the fee's city, or a line that's paid more than 300 days from its `from`. That these are pointed out only when they should be is only tested, as is picking out each kind of line's `from`.
 
 Only tested:
 - **That each jurisdiction's row in the second table is right, and so that each return is.** Their totals are proved, but not how those are divided among jurisdictions. The same goes for each city's earnings and excess in that table, and for which rows it lists.
 - Which city gets an odd cent, and which of a return's figures are rounded up or down.
-- Where one notice ends and the next begins, and the other `Check:` lines.
+- Where one notice ends and the next begins, the other `Check:` lines, and the order of them all.
 - Reading the files, matching names and accents, the options, and all printing.
 
-The tests compare generated tours with a separate, slow model (src/model.tests). They check every row of every CSV table, and the printed totals, notices, all-clears and checks for missing days, unused rates, allowances and tax. A script runs a ten-year tour by 60 performers.
+The tests compare generated tours with a separate, slow model (src/model.tests). They check every row of every CSV table, and the printed totals, notices, all-clears and checks for missing days, uncounted fees, limits that can count no day, unused rates, allowances and tax. A script runs a ten-year tour by 60 performers.
 
 Two things are checked as the program runs, and stop it if they fail: that no sum overflows, and that each place's jurisdiction is in rules.csv.
 
