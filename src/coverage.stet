@@ -160,6 +160,4 @@ pub proof fn covering_adds_up(day: Allowance, lines: [SlipLine], earlier: Span, 
     == cents_covered_in(Span { first: earlier.first, last: later.last }, day, lines)
 
   prove every line in lines { (line.paid <= earlier.last) == (line.paid < later.first) }
-  prove lines.filter(line => line.paid <= earlier.last)
-    == lines.filter(line => line.paid < later.first)
 }

@@ -332,8 +332,6 @@ pub proof fn periods_add_up(
   prove every day in earned {
     coverage.cents_covered_in(earlier, day, lines) + coverage.cents_covered_in(later, day, lines)
       == coverage.cents_covered_in(both, day, lines)
-  } by {
-    coverage.covering_adds_up(day, lines, earlier, later)
   }
 
   prove cents_in(area, first.places, :allowances_paid)
