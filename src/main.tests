@@ -1,10 +1,9 @@
 // These tests run the real main on a simulated machine.
 import server/scenarios { CommandResult, run_command, write_file }
 import ./fixtures { Files, rules_csv }
-import ./model { Model, Warning }
+import ./model_pages { expected_page, expected_remarks, is_modeled }
 import ./model_tables { Expected, rows_of }
-import ./money { Money }
-import ./worlds { Cap, Period, Region, Town, World, on }
+import ./worlds { Period, World, on }
 
 fn with_tour(files: Files, scene: fn()) {
   scenarios.run(main, autostart: false, () => {
@@ -129,130 +128,8 @@ fn period_options(period: Period) -> Text {
   }
 }
 
-// The lines of a page that give money, places or limits, with one space between words.
-fn expected_page(name: Str, expected: Expected) -> List<Text> {
-  received = Money.units(expected.slips().sum(slip => Int(slip.cents)))
-  var lines: List<Text> = ["== {name} ==", "Pay received: {received}"]
-  for region in Region.all {
-    if expected.totals(region.towns()) is some(totals) { lines.push("{region.name} {totals}") }
-    for town in region.towns() {
-      if expected.totals([town]) is some(totals) { lines.push("{town.city} {totals}") }
-    }
-  }
-
-  lines.push("Total {expected.days().size} {expected.figures(Town.all)}")
-  lines += expected.settled().printed_rows()
-  var warnings = expected_warnings(expected)
-  if warnings.is_empty() { warnings.push(all_clear(expected.model)) }
-  lines.map(line => line.replace(",", " ")) + warnings + expected_checks(expected)
-}
-
-fn all_clear(model: Model) -> Text {
-  if not model.world.caps.any(cap => model.is_bound(cap)) { return "No day limit applies." }
-
-  record = model.record()
-  last = if record.size == 1 { "" } else { " to {on(record[record.size - 1])}" }
-  "No day limit is near on the recorded days, {on(record[0])}{last}."
-}
-
-// The `Check:` lines about what the files leave out.
-fn expected_checks(expected: Expected) -> List<Text> {
-  model = expected.model
-  var checks = expected_uncounted_fees(expected)
-  for number, cap in model.world.caps {
-    if not model.is_undercounted(cap) { continue }
-    checks.push(
-      "L{number} may be undercounted, as days before {on(model.record()[0])} aren't recorded."
-    )
-  }
-
-  var idle = List<Text>()
-  for number, cap in model.world.caps {
-    if model.is_idle(cap) { idle.push("L{number}") }
-  }
-
-  if not idle.is_empty() {
-    checks.push(
-      "no day can count toward {idle.join(" or ")}, as nobody is ever in the jurisdictions named."
-    )
-  }
-
-  if model.member.joins is some(at) and at < 0 {
-    checks.push("joined on {on(at)}, but the itinerary begins on {on(0)}.")
-  }
-
-  for number, slip in model.member.slips {
-    count = model.unlisted_days(slip)
-    if count == 0 or not expected.has(slip.paid) { continue }
-    source = "payslips.csv, line {expected.first_line + number}"
-    checks.push("{source} covers {count.with_noun("day")} that the itinerary doesn't list.")
-  }
-
-  checks += expected_unused_rates(expected)
-  checks += expected.settled().checks(expected.first_line + model.member.slips.size)
-  checks.map(check => "Check: {check}")
-}
-
-fn expected_uncounted_fees(expected: Expected) -> List<Text> {
-  model = expected.model
-  limited = model.world.caps.filter(cap => model.is_bound(cap)).flat_map(cap => cap.regions())
-  var checks = List<Text>()
-  for number, slip in model.member.slips {
-    town = slip.fee_at else continue
-    if model.record().has(slip.from) and model.counts(slip.from, "any_part", [town]) { continue }
-    if not expected.has(slip.paid) and not limited.has(town.region) { continue }
-    source = "payslips.csv, line {expected.first_line + number}"
-    checks.push(
-      "{source} has a fee in {town.city} ({town.region.name}), but that day isn't counted there."
-    )
-  }
-
-  checks
-}
-
-fn expected_unused_rates(expected: Expected) -> List<Text> {
-  world = expected.model.world
-  rows = world.city_rows()
-  paid_in = expected.days().filter_map(at => expected.model.allowance(at)?.town)
-  unrated = paid_in.filter(town => not rows.any(row => row.1 == town.region and row.2 == town.city))
-  visited = world.legs.filter_map(leg => leg.bed())
-  rows.filter_map(((line, region, city)) => {
-    if rows.any(row => row.0 < line and row.1 == region and row.2 == city) { return none }
-    if visited.any(town => town.region == region and town.city == city) { return none }
-    if not unrated.any(town => town.region == region) { return none }
-    "rules.csv, line {line} has rates for {city} ({region.name}), which isn't on the itinerary."
-  })
-}
-
-fn expected_warnings(expected: Expected) -> List<Text> {
-  var lines = List<Text>()
-  for number, cap in expected.model.world.caps {
-    for warning in expected.model.warnings(cap) { lines.push(sentence("L{number}", cap, warning)) }
-  }
-
-  lines
-}
-
-fn sentence(name: Str, cap: Cap, warning: Warning) -> Text {
-  rule = "{name} ({cap.max_days().with_noun("day")} in any {cap.window()})"
-  window = Span { first: on(warning.peak_from), last: on(warning.peak_to) }
-  peak = "{warning.peak.with_noun("day")} in {window}"
-  details = "{rule}. Peak: {peak}, {(warning.peak - cap.max_days()).abs()}"
-  (first, last) = (on(warning.from), on(warning.to))
-  match warning.first_over {
-    some(at) => "OVER THE LIMIT from {on(at)}: {details} too many. Near or over it from {first}, and still on {last}."
-    none => "Near the limit from {first}: {details} to spare. Still near it on {last}."
-  }
-}
-
 // Drops the padding of columns, and the commas in large amounts.
 fn plain(line: Str) -> Text { line.replace(",", "").words().list().join(" ") }
-
-// The model doesn't have the checks of duty days and repeats, which queries.tests covers.
-fn is_modeled(line: Str) -> Bool {
-  line.cut(' ').0 is not "" | "Home:" | "Period:" | "Days:" | "Place"
-    and not ["duty day", "repeats line"].any(words => line.contains(words))
-}
 
 test "the printed figures and warnings match the model" (world: World, period: Period)
     with scenarios {
@@ -282,7 +159,7 @@ test "one performer's export has their own rows and all of their warnings" (
       expect rows_of(result.stdout) == expected.rows(table).map(row => "{name},{row}")
       warnings = result.stderr.lines().filter(line => is_modeled(line))
       expect warnings.map(line => copy line)
-        == (expected_warnings(expected) + expected_checks(expected)).map(line => "{name}: {line}")
+        == expected_remarks(expected).map(line => "{name}: {line}")
     }
   })
 }

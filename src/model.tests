@@ -151,33 +151,3 @@ pub fn Model.warnings(self, cap: Cap) -> List<Warning> {
 
   warnings
 }
-
-// Whether a day at home before the record would be in the window that ends on joining.
-pub fn Model.is_undercounted(self, cap: Cap) -> Bool {
-  record = @record()
-  @is_bound(cap)
-    and cap.regions().has(@member.home.region)
-    and cap.counting != :duty
-    and offsets(@joined + 1 - cap.window(), @joined).any(at => not record.has(at))
-}
-
-// Whether a limit that applies has no region with a leg, anyone's home or anyone's absence.
-pub fn Model.is_idle(self, cap: Cap) -> Bool {
-  towns = @world.legs.filter_map(leg => leg.bed())
-    + @world.cast.map(member => member.home)
-    + @world.cast.flat_map(member => member.absences.filter_map(away => away.town))
-  @is_bound(cap) and not towns.any(town => cap.regions().has(town.region))
-}
-
-// The days of a salary on which the performer was in the company, for all that the cast list says,
-// but that the itinerary doesn't have. A fee has none, and nor does a salary with no duty day.
-pub fn Model.unlisted_days(self, slip: Slip) -> Int {
-  period = offsets(slip.from, slip.from + slip.extra_days)
-  if slip.fee_at is not none or not period.any(at => @works(at)) { return 0 }
-
-  period.count(at => {
-    is_too_early = @member.joins is some(joins) and at < min(joins, @joined)
-    is_too_late = @member.extra_days is some(days) and at > @joined + days
-    not (0 <= at < @calendar.size or is_too_early or is_too_late)
-  })
-}

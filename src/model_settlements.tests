@@ -9,11 +9,9 @@ pub data Settled { model: Model, period: Span }
 
 fn Settled.has(self, at: Int) -> Bool { @period.first <= on(at) <= @period.last }
 
-fn dates_of(slip: AllowanceSlip) -> List<Int> { offsets(slip.from, slip.from + slip.extra_days) }
-
 // The cents of one line that fall to `town`.
 fn Settled.portion(self, slip: AllowanceSlip, town: Town) -> Int {
-  due = dates_of(slip).filter_map(at => @model.allowance(at))
+  due = slip.dates().filter_map(at => @model.allowance(at))
   whole = due.sum(each => each.cents)
   if whole == 0 {
     return if town == @model.member.home { slip.cents } else { 0 }
@@ -33,7 +31,7 @@ fn Settled.portion(self, slip: AllowanceSlip, town: Town) -> Int {
 }
 
 // Whether the lines whose dates of payment meet `is_paid` leave the day covered.
-fn Settled.is_covered(self, at: Int, is_paid: fn(Int) -> Bool) -> Bool {
+pub fn Settled.is_covered(self, at: Int, is_paid: fn(Int) -> Bool) -> Bool {
   slips = @model.member.allowances.filter(
     slip => is_paid(slip.paid) and 0 <= at - slip.from <= slip.extra_days
   )
@@ -70,7 +68,7 @@ fn Settled.in_town(self, town: Town) -> List<Int> {
   @figures([town], tax => tax.names_city and tax.town == town)
 }
 
-fn Settled.in_region(self, region: Region) -> List<Int> {
+pub fn Settled.in_region(self, region: Region) -> List<Int> {
   @figures(region.towns(), tax => tax.town.region == region)
 }
 
@@ -135,43 +133,3 @@ pub fn Settled.printed_rows(self) -> List<Text> {
 
   rows + [row("Total", @figures(Town.all, _ => true))]
 }
-
-// `first_line` is where the performer's allowance lines begin in payslips.csv.
-pub fn Settled.checks(self, first_line: Int) -> List<Text> {
-  member = @model.member
-  var checks = List<Text>()
-  for number, slip in member.allowances {
-    if not @has(slip.paid) or dates_of(slip).any(at => @cents_earned(at) > 0) { continue }
-    checks.push(
-      "payslips.csv, line {first_line + number} covers no allowance, so it's placed at home."
-    )
-  }
-
-  missed = @model.record()
-    .filter(at => @has(at) and @cents_earned(at) > 0 and not @is_covered(at, _ => true))
-  if not member.allowances.is_empty() and missed.last() is some(last) {
-    days = if missed.size == 1 {
-      "1 day ({on(last)})"
-    } else {
-      "{missed.size} days ({on(missed[0])} to {on(last)})"
-    }
-
-    checks.push(
-      "no allowance line covers {days}, worth {shown(missed.sum(at => @cents_earned(at)))}."
-    )
-  }
-
-  for region in Region.all {
-    [earnings, _, _, _, withheld] = @in_region(region) else panic("there are five figures")
-    is_toured = @model.world.legs.any(leg => leg.bed()?.region == region)
-    if withheld > 0 and earnings == 0 and is_toured and region != member.home.region {
-      checks.push("{shown(withheld)} was withheld for {region.name}, where nothing was earned.")
-    }
-  }
-
-  checks
-}
-
-fn Settled.cents_earned(self, at: Int) -> Int { @model.allowance(at)?.cents else 0 }
-
-fn shown(cents: Int) -> Text { Money.units(cents).text().with_commas() }

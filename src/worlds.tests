@@ -89,6 +89,8 @@ pub fn offsets(first: Int, last: Int) -> List<Int> {
   List.filled_by(last + 1 - first, i => first + i)
 }
 
+pub fn AllowanceSlip.dates(self) -> List<Int> { offsets(@from, @from + @extra_days) }
+
 pub fn Cap.max_days(self) -> Int { @warn_at + @margin - 1 }
 pub fn Cap.window(self) -> Int { @max_days() + @slack }
 pub fn Cap.regions(self) -> List<Region> { [@region] + @more_regions }
