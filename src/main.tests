@@ -157,8 +157,7 @@ test "one performer's export has their own rows and all of their warnings" (
       result = run_command("tour --performer {name} --csv {table.name} {period_options(period)}")
       expect result.exit_code == 0
       expect rows_of(result.stdout) == expected.rows(table).map(row => "{name},{row}")
-      warnings = result.stderr.lines().filter(line => is_modeled(line))
-      expect warnings.map(line => copy line)
+      expect result.stderr.lines().map(line => copy line)
         == expected_remarks(expected).map(line => "{name}: {line}")
     }
   })

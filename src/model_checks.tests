@@ -1,15 +1,16 @@
 // A slow model of the `Check:` lines. It follows README.md and NOTES.md, and calls none of the
 // program's calculations.
 //
-// It lacks the checks of duty days and repeats, and of lines that are paid over 300 days from their
-// dates. queries.tests covers those.
+// It has every kind but one. No generated line is paid over 300 days from its dates, so that check
+// draws its own lines, in queries.tests.
 import ./model { Model }
 import ./model_tables { Expected }
 import ./money { Money }
-import ./worlds { Cap, Region, Slip, offsets, on }
+import ./worlds { Cap, Member, Region, Slip, offsets, on }
 
 pub fn checks(expected: Expected) -> List<Text> {
-  sentences = uncounted_fees(expected)
+  sentences = doubtful_lines(expected)
+    + unpaid_duty(expected)
     + undercounts(expected.model)
     + idle_caps(expected.model)
     + early_joining(expected.model)
@@ -28,19 +29,66 @@ fn source(expected: Expected, number: Int) -> Text {
 
 fn shown(cents: Int) -> Text { Money.units(cents).text().with_commas() }
 
-fn uncounted_fees(expected: Expected) -> List<Text> {
-  model = expected.model
-  limited = model.world.caps.filter(cap => model.is_bound(cap)).flat_map(cap => cap.regions())
+fn doubtful_lines(expected: Expected) -> List<Text> {
+  member = expected.model.member
+  lines = line_contents(member)
   var found = List<Text>()
-  for number, slip in model.member.slips {
-    town = slip.fee_at else continue
-    if model.record().has(slip.from) and model.counts(slip.from, "any_part", [town]) { continue }
-    if not expected.has(slip.paid) and not limited.has(town.region) { continue }
-    venue = "{town.city} ({town.region.name})"
-    found.push("{source(expected, number)} has a fee in {venue}, but that day isn't counted there.")
+  for number, line in lines {
+    if member.slips.get(number) is some(slip) and doubt(expected, slip) is some(words) {
+      found.push("{source(expected, number)} {words}")
+    }
+
+    if expected.has(line.0) and lines.find(line) is some(first) and first < number {
+      found.push(
+        "{source(expected, number)} repeats line {expected.first_line + first}. Both are counted."
+      )
+    }
   }
 
   found
+}
+
+// Pairs each line's date of payment with all else that it says.
+fn line_contents(member: Member) -> List<(Int, Text)> {
+  pay = member.slips.map(slip => {
+    work = slip.fee_at.map(town => "fee {town.name}") else "salary {slip.extra_days}"
+    (Int(slip.paid), "{work} {slip.from} {slip.cents}")
+  })
+
+  allowances = member.allowances.map(
+    slip => (Int(slip.paid), "allowance {slip.extra_days} {slip.from} {slip.cents}")
+  )
+  taxes = member.taxes.map(tax => {
+    place = if tax.names_city { tax.town.name } else { tax.town.region.name }
+    (Int(tax.paid), "tax {place} {tax.from} {tax.cents}")
+  })
+
+  pay + allowances + taxes
+}
+
+fn doubt(expected: Expected, slip: Slip) -> Text? {
+  model = expected.model
+  town = slip.fee_at else {
+    if not expected.has(slip.paid) or slip.dates().any(at => model.works(at)) { return none }
+    return "covers no duty day, so its salary is placed at home."
+  }
+
+  limited = model.world.caps.filter(cap => model.is_bound(cap)).flat_map(cap => cap.regions())
+  if model.record().has(slip.from) and model.counts(slip.from, "any_part", [town]) { return none }
+  if not expected.has(slip.paid) and not limited.has(town.region) { return none }
+  "has a fee in {town.city} ({town.region.name}), but that day isn't counted there."
+}
+
+fn unpaid_duty(expected: Expected) -> List<Text> {
+  salaries = expected.model.member.slips.filter(slip => slip.fee_at is none)
+  kept = salaries.filter(
+    slip => salaries.filter(other => other.dates() == slip.dates()).sum(other => Int(other.cents))
+      > 0
+  )
+  unpaid = expected.days()
+    .filter(at => expected.model.works(at) and not kept.any(slip => slip.dates().has(at)))
+  if unpaid.is_empty() { return [] }
+  ["no salary covers {count_and_dates(unpaid, "duty day")}."]
 }
 
 fn undercounts(model: Model) -> List<Text> {
@@ -104,10 +152,10 @@ fn unlisted_salaries(expected: Expected) -> List<Text> {
 // The days of a salary on which the performer was in the company, for all that the cast list says,
 // but that the itinerary doesn't have. A fee has none, and nor does a salary with no duty day.
 fn unlisted_days(model: Model, slip: Slip) -> Int {
-  period = offsets(slip.from, slip.from + slip.extra_days)
-  if slip.fee_at is not none or not period.any(at => model.works(at)) { return 0 }
+  dates = slip.dates()
+  if slip.fee_at is not none or not dates.any(at => model.works(at)) { return 0 }
 
-  period.count(at => {
+  dates.count(at => {
     is_too_early = model.member.joins is some(joins) and at < min(joins, model.joined)
     is_too_late = model.member.extra_days is some(days) and at > model.joined + days
     not (0 <= at < model.calendar.size or is_too_early or is_too_late)

@@ -29,10 +29,9 @@ pub fn expected_remarks(expected: Expected) -> List<Text> {
   expected_warnings(expected) + checks(expected)
 }
 
-// Whether a printed line is of a kind that the model gives.
+// The model gives every line of a page but the blank ones and these headings.
 pub fn is_modeled(line: Str) -> Bool {
   line.cut(' ').0 is not "" | "Home:" | "Period:" | "Days:" | "Place"
-    and not ["duty day", "repeats line"].any(words => line.contains(words))
 }
 
 fn all_clear(model: Model) -> Text {

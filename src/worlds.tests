@@ -89,6 +89,9 @@ pub fn offsets(first: Int, last: Int) -> List<Int> {
   List.filled_by(last + 1 - first, i => first + i)
 }
 
+// These are a salary's dates. A fee has only `from`.
+pub fn Slip.dates(self) -> List<Int> { offsets(@from, @from + @extra_days) }
+
 pub fn AllowanceSlip.dates(self) -> List<Int> { offsets(@from, @from + @extra_days) }
 
 pub fn Cap.max_days(self) -> Int { @warn_at + @margin - 1 }
