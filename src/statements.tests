@@ -1,47 +1,40 @@
 // Compares statements with the slow model, on generated tours that go through the real CSV readers.
 import time { Date }
 import ./model { Model }
-import ./worlds { Cap, Period, Slip, Town, World, on }
+import ./model_tables { Expected }
+import ./places { Area }
+import ./totals { Figures }
+import ./worlds { Cap, Period, Town, World, on }
 
 test "totals by place match the model" (world: World, period: Period) {
   (input, span) = (world.files().tour(), period.span())
-  for position, member in world.cast {
-    (statement, expected) = (prepare(input, position, span), Model(world, member))
-    offsets = expected.record().filter(at => span.first <= on(at) <= span.last)
+  for position in 0..world.cast.size {
+    (statement, expected) = (prepare(input, position, span), Expected(world, position, span))
+    (model, offsets, slips) = (expected.model, expected.days(), expected.slips())
     expect statement.ledger.days.size == offsets.size
 
-    slips = member.slips.filter(slip => span.first <= on(slip.paid) <= span.last)
     for lines in [statement.cities, statement.jurisdictions] {
       expect lines.sum(line => line.figures.earnings()).units == slips.sum(slip => Int(slip.cents))
-      expect lines.sum(line => line.figures.duty_days) == offsets.count(at => expected.works(at))
+      expect lines.sum(line => line.figures.duty_days) == offsets.count(at => model.works(at))
       expect lines.sum(line => line.figures.allowances).units
-        == offsets.sum(at => expected.allowance(at)?.cents else 0)
-      for line in lines { expect_line(line, expected, offsets, slips) }
+        == offsets.sum(at => model.allowance(at)?.cents else 0)
+      for line in lines {
+        expect expected.totals(towns_in(line.area)) == cells_of(line)
+      }
     }
   }
 }
 
-fn expect_line(line: Line, expected: Model, offsets: [Int], slips: [Slip]) {
-  Line { area, days_present, figures } = line
-  towns = Town.all.filter(
+fn towns_in(area: Area) -> List<Town> {
+  Town.all.filter(
     town => town.region.name == area.jurisdiction and (area.city else town.city) == town.city
   )
-  counting = expected.world.countings[Int(towns[0].region)]
-  expect days_present == offsets.count(at => expected.counts(at, counting.name, towns))
-  expect figures.duty_days == offsets.count(at => expected.counts(at, "duty", towns))
+}
 
-  paid = offsets.filter_map(at => expected.allowance(at)).filter(each => towns.has(each.town))
-  expect figures.allowances.units == paid.sum(each => each.cents)
-  expect figures.allowance_days == paid.size
-
-  var salary = 0, fees = 0
-  for slip in slips {
-    cents = expected.parts(slip).filter(part => towns.has(part.town)).sum(part => part.cents)
-    if slip.fee_at is none { salary += cents } else { fees += cents }
-  }
-
-  expect figures.fees.units == fees
-  expect figures.earnings().units == salary + fees
+fn cells_of(line: Line) -> Text {
+  Figures { duty_days, salary, fees, allowance_days, allowances } = line.figures
+  earnings = line.figures.earnings()
+  "{line.days_present},{duty_days},{salary},{fees},{earnings},{allowance_days},{allowances}"
 }
 
 test "notices match a count of every window" (world: World, period: Period) {
