@@ -3,13 +3,21 @@ import server/scenarios { CommandResult, run_command, write_file }
 import ./fixtures { Files, rules_csv }
 import ./model_pages { expected_page, expected_remarks, is_modeled }
 import ./model_tables { Expected, rows_of }
+import ./weeks {
+  montreal_week, new_year_salary, new_year_week, new_yorker_rows, returns_header, settlement_header,
+  untoured_rules, week_heading, week_salary,
+}
 import ./worlds { Period, World, on }
 
-fn with_tour(files: Files, scene: fn()) {
+pub fn with_tour(files: Files, scene: fn()) {
   scenarios.run(main, autostart: false, () => {
     for name, text in files.by_name() { write_file("tour/{name}", text) }
     scene()
   })
+}
+
+pub fn printed(stdout: Str) -> CommandResult {
+  CommandResult { exit_code: 0, stdout: "{stdout}\n" }
 }
 
 test "a mistake in a file exits with 1, and a missing file with 2" with scenarios {
@@ -174,52 +182,6 @@ test "a period may be open at either end, and the two parts hold all of the pay"
     expect output.contains("Period: {period}\n") and output.contains("Pay received: {pay}\n")
   })
 }
-
-// Six days in March. The tests below give the whole of what's printed for variations on them.
-const montreal_week = Files {
-  rules: """
-    jurisdiction,city,from,counting,daily_allowance,travel_allowance
-    US-NY,,,any_part,68,51
-    CA-QC,,,midnight,72,54
-
-    """,
-  itinerary: """
-    2027-03-01,,travel,Montréal,CA-QC
-    2027-03-02,2027-03-05,show,Montréal,CA-QC
-    2027-03-06,,travel,,
-    """,
-  cast: "Ada,New York,US-NY,,",
-  payslips: week_salary("Ada"),
-}
-
-fn week_salary(name: Str) -> Text { "{name},2027-03-11,salary,2027-03-01,2027-03-06,1200.00,,\n" }
-
-fn week_heading(
-  name: Str,
-  home: Str = "New York (US-NY)",
-  period: Str = "the whole tour",
-  pay: Str = "1,200.00",
-) -> Text {
-  """
-    == {name} ==
-    Home: {home}
-    Period: {period}
-    Days: 4 show, 2 travel
-    Pay received: {pay}
-
-    Place       Present  Duty    Salary  Fees  Earnings  Allow. days  Allowances
-    """
-}
-
-const new_yorker_rows = """
-  CA-QC             5     5  1,000.00  0.00  1,000.00            6      396.00
-    Montréal        5     5  1,000.00  0.00  1,000.00            6      396.00
-  US-NY             2     1    200.00  0.00    200.00            0        0.00
-    New York        2     1    200.00  0.00    200.00            0        0.00
-  Total             6     6  1,200.00  0.00  1,200.00            6      396.00
-  """
-
-fn printed(stdout: Str) -> CommandResult { CommandResult { exit_code: 0, stdout: "{stdout}\n" } }
 
 test "an all-clear gives its dates, and says which limit misses earlier days at home"
     with scenarios {
@@ -414,35 +376,6 @@ test "rates for a city that's never visited are pointed out to whoever may have 
   })
 }
 
-// A week that spans the new year, and is paid in January.
-const new_year_week = Files {
-  rules: """
-    jurisdiction,city,from,counting,daily_allowance,travel_allowance
-    US-NY,,,any_part,68,51
-    US-MA,,,any_part,80,60
-    CA-ON,,,midnight,76,57
-    US,,,any_part,0,0
-    """,
-  itinerary: """
-    2026-12-28,,travel,Boston,US-MA
-    2026-12-29,2026-12-30,show,Boston,US-MA
-    2026-12-31,,travel,Toronto,CA-ON
-    2027-01-01,2027-01-02,show,Toronto,CA-ON
-    2027-01-03,,travel,,
-    """,
-  cast: "Ada,New York,US-NY,,",
-  payslips: """
-    {new_year_salary}
-    Ada,2027-01-07,allowance,2026-12-28,2027-01-03,600.00,,
-    Ada,2027-01-07,tax,2026-12-28,2027-01-03,150.00,,US
-    Ada,2027-01-07,tax,2026-12-28,2027-01-03,30.00,,US-MA
-    Ada,2027-01-07,tax,2026-12-28,2027-01-03,30.00,,US-NY
-    Ada,2027-01-07,tax,2026-12-28,,12.50,New York,US-NY
-    """,
-}
-
-const new_year_salary = "Ada,2027-01-07,salary,2026-12-28,2027-01-03,1400.00,,"
-
 test "a statement sets allowances paid and tax withheld beside earnings" with scenarios {
   with_tour(new_year_week, () => {
     expect run_command("tour --year 2027") == printed("""
@@ -475,9 +408,6 @@ test "a statement sets allowances paid and tax withheld beside earnings" with sc
       """)
   })
 }
-
-const settlement_header =
-  "\u{feff}performer,city,jurisdiction,earnings,allowances_paid,covered,excess,withheld"
 
 test "the settlement has everyone's cities, each jurisdiction's after its tax with no city"
     with scenarios {
@@ -555,7 +485,7 @@ test "allowances and tax that look wrong are pointed out, to just their own perf
     ..new_year_week,
     cast: "Ada,New York,US-NY,,\nBo,Albany,US-NY,,2026-12-30",
     payslips: """
-      Ada,2027-01-07,salary,2026-12-28,2027-01-03,1400.00,,
+      {new_year_salary}
       Bo,2027-01-07,salary,2026-12-28,2026-12-30,600.00,,
       Bo,2027-01-07,allowance,2026-12-29,2026-12-29,100.00,,
       Bo,2027-01-07,allowance,2026-12-31,2027-01-03,50.00,,
@@ -615,8 +545,6 @@ test "allowances and tax that look wrong are pointed out, to just their own perf
       """)
   })
 }
-
-const returns_header = "\u{feff}performer,jurisdiction,earnings,excess,withheld"
 
 test "a return has a jurisdiction's cities and its tax with no city" with scenarios {
   payslips = """
@@ -730,13 +658,6 @@ test "my returns add up to my slips, even where the nearest dollars wouldn't" wi
   })
 }
 
-const untoured_rules = """
-
-  CA-QC,,,midnight,72,54
-  US-OH,,,any_part,60,45
-  US-VT,,,any_part,60,45
-  """
-
 test "limits that name only places where nobody ever is are pointed out in one line"
     with scenarios {
   files = Files {
@@ -805,7 +726,7 @@ test "another year's uncounted fee is pointed out, if it's where a limit applies
     ..new_year_week,
     more_rules: untoured_rules,
     payslips: """
-      Ada,2027-01-07,salary,2026-12-28,2027-01-03,1400.00,,
+      {new_year_salary}
       Ada,2026-12-24,fee,2026-11-20,,100.00,Montréal,CA-QC
       Ada,2026-12-24,fee,2026-11-23,,100.00,Albany,US-NY
       Ada,2026-12-24,fee,2026-11-25,,100.00,Salem,US-MA
@@ -845,7 +766,7 @@ test "another year's uncounted fee is pointed out, if it's where a limit applies
 test "an allowance that's taken back and paid again is covered in the year when it's kept"
     with scenarios {
   payslips = """
-    Ada,2027-01-07,salary,2026-12-28,2027-01-03,1400.00,,
+    {new_year_salary}
     Ada,2026-12-24,allowance,2026-12-28,2027-01-03,972.00,,
     Ada,2026-12-28,allowance,2026-12-28,2027-01-03,-972.00,,
     Ada,2027-01-07,allowance,2026-12-28,2027-01-03,972.00,,
@@ -865,7 +786,7 @@ test "an allowance that's taken back and paid again is covered in the year when 
 test "next year's reversal uncovers days in that year, unless another line has them"
     with scenarios {
   payslips = """
-    Ada,2027-01-07,salary,2026-12-28,2027-01-03,1400.00,,
+    {new_year_salary}
     Ada,2026-12-24,allowance,2026-12-28,2027-01-03,972.00,,
     Ada,2027-01-07,allowance,2026-12-28,2027-01-03,-972.00,,
     Ada,2026-12-31,allowance,2026-12-29,2026-12-29,10.00,,
@@ -899,7 +820,7 @@ test "next year's reversal uncovers days in that year, unless another line has t
 test "lines that are paid over 300 days from their dates are pointed out, in any year"
     with scenarios {
   payslips = """
-    Ada,2027-01-07,salary,2026-12-28,2027-01-03,1400.00,,
+    {new_year_salary}
     Ada,2026-01-07,salary,2026-12-28,2027-01-03,700.00,,
     Ada,2027-01-07,tax,2026-01-02,,50.00,,US
     Ada,2027-10-25,fee,2026-12-29,,100.00,,
