@@ -1,5 +1,8 @@
+import server/scenarios { CommandResult, run_command }
 import ./fixtures { Files, date, new_york }
+import ./main { printed, with_tour }
 import ./spans { all_time, calendar_year }
+import ./weeks { new_year_salary, new_year_week, returns_header, settlement_header }
 
 fn portions(amount: Money, from: Str, to: Str, files: Files = Files {}) -> List<Text> {
   dates = Span { first: date(from), last: date(to) }
@@ -67,4 +70,79 @@ test "a date is covered from when a line above zero is paid for it, and only onc
   earned = files.statement().ledger.allowances
   expect covered(earned, files.tour().slip_lines[0], period).map(portion => portion.amount.units)
     == earned.map(day => if days.words().has("{day.date.day}") { day.amount.units } else { 0 })
+}
+
+test "days that an advance covered last year aren't covered again this year" with scenarios {
+  payslips = """
+    {new_year_salary}
+    Ada,2027-01-07,allowance,2026-12-28,2027-01-03,243.00,,
+    Ada,2026-12-24,allowance,2026-12-29,2027-01-01,300.00,,
+    """
+  with_tour(Files { ..new_year_week, payslips }, () => {
+    expect run_command("tour --year 2026 --csv settlement") == printed("""
+      {settlement_header}
+      Ada,Toronto,CA-ON,0.00,136.18,133.00,3.18,0.00
+      Ada,Boston,US-MA,0.00,163.82,160.00,3.82,0.00
+      """)
+    expect run_command("tour --year 2027 --csv settlement") == printed("""
+      {settlement_header}
+      Ada,Toronto,CA-ON,600.00,133.00,133.00,0.00,0.00
+      Ada,Boston,US-MA,600.00,110.00,60.00,50.00,0.00
+      Ada,New York,US-NY,200.00,0.00,0.00,0.00,0.00
+      """)
+  })
+}
+
+test "an allowance that's taken back and paid again is covered in the year when it's kept"
+    with scenarios {
+  payslips = """
+    {new_year_salary}
+    Ada,2026-12-24,allowance,2026-12-28,2027-01-03,972.00,,
+    Ada,2026-12-28,allowance,2026-12-28,2027-01-03,-972.00,,
+    Ada,2027-01-07,allowance,2026-12-28,2027-01-03,972.00,,
+    Ada,2027-01-14,allowance,2026-12-28,2027-01-03,-243.00,,
+    """
+  with_tour(Files { ..new_year_week, payslips }, () => {
+    expect run_command("tour --year 2026 --csv returns") == printed(returns_header)
+    expect run_command("tour --year 2027 --csv settlement") == printed("""
+      {settlement_header}
+      Ada,Toronto,CA-ON,600.00,399.00,266.00,133.00,0.00
+      Ada,Boston,US-MA,600.00,330.00,220.00,110.00,0.00
+      Ada,New York,US-NY,200.00,0.00,0.00,0.00,0.00
+      """)
+  })
+}
+
+test "next year's reversal uncovers days in that year, unless another line has them"
+    with scenarios {
+  payslips = """
+    {new_year_salary}
+    Ada,2026-12-24,allowance,2026-12-28,2027-01-03,972.00,,
+    Ada,2027-01-07,allowance,2026-12-28,2027-01-03,-972.00,,
+    Ada,2026-12-31,allowance,2026-12-29,2026-12-29,10.00,,
+    """
+  with_tour(Files { ..new_year_week, payslips }, () => {
+    expect run_command("tour --year 2026 --csv settlement") == CommandResult {
+      exit_code: 0,
+      stdout: """
+        {settlement_header}
+        Ada,Toronto,CA-ON,0.00,532.00,266.00,266.00,0.00
+        Ada,Boston,US-MA,0.00,450.00,220.00,230.00,0.00
+
+        """,
+      stderr: "Ada: Check: no allowance line covers 3 days (2026-12-28 to 2026-12-31), worth 197.00.\n",
+    }
+
+    expect run_command("tour --year 2027 --csv settlement") == CommandResult {
+      exit_code: 0,
+      stdout: """
+        {settlement_header}
+        "Ada","Toronto","CA-ON","600.00","-532.00","-266.00","-266.00","0.00"
+        "Ada","Boston","US-MA","600.00","-440.00","-140.00","-300.00","0.00"
+        Ada,New York,US-NY,200.00,0.00,0.00,0.00,0.00
+
+        """,
+      stderr: "Ada: Check: no allowance line covers 3 days (2027-01-01 to 2027-01-03), worth 209.00.\n",
+    }
+  })
 }

@@ -1,4 +1,8 @@
+import server/scenarios { run_command }
+import ./fixtures { Files }
+import ./main { printed, with_tour }
 import ./model_tables { Expected, rows_of }
+import ./weeks { new_year_week }
 import ./worlds { Member, Period, World, offsets }
 
 test "every row of every table matches the model" (world: World, period: Period) {
@@ -37,4 +41,26 @@ fn earnings_filed(statement: Statement) -> List<(Text, Int)> {
   returns.fill_in(statement.settlement)
     .filter(filed => filed.earnings != 0)
     .map(filed => (filed.jurisdiction, filed.earnings))
+}
+
+test "the table of pay leaves out allowances and tax" with scenarios {
+  with_tour(new_year_week, () => {
+    expect run_command("tour --csv pay") == printed("""
+      \u{feff}performer,line,paid,kind,from,to,city,jurisdiction,duty_days,amount
+      Ada,2,2027-01-07,salary,2026-12-28,2027-01-03,Boston,US-MA,3,600.00
+      Ada,2,2027-01-07,salary,2026-12-28,2027-01-03,Toronto,CA-ON,3,600.00
+      Ada,2,2027-01-07,salary,2026-12-28,2027-01-03,New York,US-NY,1,200.00
+      """)
+  })
+}
+
+test "in a spreadsheet, a name can't be a formula, and a correction is still a number"
+    with scenarios {
+  with_tour(
+    Files { cast: "=Ann,New York,NY,,", payslips: "=Ann,2027-01-07,fee,2026-12-28,,-90,," },
+    () => {
+      expect run_command("tour --csv jurisdictions").stdout.lines()[1]
+        == `"'=Ann","MA","4","2","0.00","-90.00","-90.00","3","190.00"`
+    },
+  )
 }

@@ -4,8 +4,8 @@ import ./fixtures { Files, rules_csv }
 import ./model_pages { expected_page, expected_remarks, is_modeled }
 import ./model_tables { Expected, rows_of }
 import ./weeks {
-  montreal_week, new_year_salary, new_year_week, new_yorker_rows, returns_header, settlement_header,
-  untoured_rules, week_heading, week_salary,
+  montreal_week, new_year_salary, new_year_week, new_yorker_rows, returns_header, untoured_rules,
+  week_heading, week_salary,
 }
 import ./worlds { Period, World, on }
 
@@ -114,17 +114,6 @@ test "with no options, everyone gets a statement of their own pay" with scenario
     expect output.lines().filter(line => line.starts_with("==") or line.starts_with("Pay"))
       == ["== Ann ==", "Pay received: 0.00", "== Bo ==", "Pay received: 90.00"]
   })
-}
-
-test "in a spreadsheet, a name can't be a formula, and a correction is still a number"
-    with scenarios {
-  with_tour(
-    Files { cast: "=Ann,New York,NY,,", payslips: "=Ann,2027-01-07,fee,2026-12-28,,-90,," },
-    () => {
-      expect run_command("tour --csv jurisdictions").stdout.lines()[1]
-        == `"'=Ann","MA","4","2","0.00","-90.00","-90.00","3","190.00"`
-    },
-  )
 }
 
 fn period_options(period: Period) -> Text {
@@ -376,109 +365,6 @@ test "rates for a city that's never visited are pointed out to whoever may have 
   })
 }
 
-test "a statement sets allowances paid and tax withheld beside earnings" with scenarios {
-  with_tour(new_year_week, () => {
-    expect run_command("tour --year 2027") == printed("""
-      == Ada ==
-      Home: New York (US-NY)
-      Period: 2027-01-01 to 2027-12-31
-      Days: 2 show, 1 travel
-      Pay received: 1,400.00
-
-      Place       Present  Duty    Salary  Fees  Earnings  Allow. days  Allowances
-      CA-ON             2     2    600.00  0.00    600.00            3      209.00
-        Toronto         2     2    600.00  0.00    600.00            3      209.00
-      US-MA             0     0    600.00  0.00    600.00            0        0.00
-        Boston          0     0    600.00  0.00    600.00            0        0.00
-      US-NY             1     1    200.00  0.00    200.00            0        0.00
-        New York        1     1    200.00  0.00    200.00            0        0.00
-      Total             3     3  1,400.00  0.00  1,400.00            3      209.00
-
-      Place       Earnings  Allow. paid  Covered  Excess  Withheld
-      CA-ON         600.00       328.40   266.00   62.40      0.00
-        Toronto     600.00       328.40   266.00   62.40      0.00
-      US              0.00         0.00     0.00    0.00    150.00
-      US-MA         600.00       271.60   220.00   51.60     30.00
-        Boston      600.00       271.60   220.00   51.60      0.00
-      US-NY         200.00         0.00     0.00    0.00     42.50
-        New York    200.00         0.00     0.00    0.00     12.50
-      Total       1,400.00       600.00   486.00  114.00    222.50
-
-      No day limit applies.
-      """)
-  })
-}
-
-test "the settlement has everyone's cities, each jurisdiction's after its tax with no city"
-    with scenarios {
-  files = Files {
-    ..new_year_week,
-    cast: "Ada,New York,US-NY,,\nBo,Boston,US-MA,,",
-    payslips: "{new_year_week.payslips}\nBo,2027-01-07,salary,2026-12-28,2027-01-03,700.00,,",
-  }
-
-  with_tour(files, () => {
-    expect run_command("tour --csv settlement") == printed("""
-      {settlement_header}
-      Ada,Toronto,CA-ON,600.00,328.40,266.00,62.40,0.00
-      Ada,,US,0.00,0.00,0.00,0.00,150.00
-      Ada,,US-MA,0.00,0.00,0.00,0.00,30.00
-      Ada,Boston,US-MA,600.00,271.60,220.00,51.60,0.00
-      Ada,,US-NY,0.00,0.00,0.00,0.00,30.00
-      Ada,New York,US-NY,200.00,0.00,0.00,0.00,12.50
-      Bo,Toronto,CA-ON,300.00,0.00,0.00,0.00,0.00
-      Bo,Boston,US-MA,400.00,0.00,0.00,0.00,0.00
-      """)
-  })
-}
-
-test "the table of pay leaves out allowances and tax" with scenarios {
-  with_tour(new_year_week, () => {
-    expect run_command("tour --csv pay") == printed("""
-      \u{feff}performer,line,paid,kind,from,to,city,jurisdiction,duty_days,amount
-      Ada,2,2027-01-07,salary,2026-12-28,2027-01-03,Boston,US-MA,3,600.00
-      Ada,2,2027-01-07,salary,2026-12-28,2027-01-03,Toronto,CA-ON,3,600.00
-      Ada,2,2027-01-07,salary,2026-12-28,2027-01-03,New York,US-NY,1,200.00
-      """)
-  })
-}
-
-test "days that an advance covered last year aren't covered again this year" with scenarios {
-  payslips = """
-    {new_year_salary}
-    Ada,2027-01-07,allowance,2026-12-28,2027-01-03,243.00,,
-    Ada,2026-12-24,allowance,2026-12-29,2027-01-01,300.00,,
-    """
-  with_tour(Files { ..new_year_week, payslips }, () => {
-    expect run_command("tour --year 2026 --csv settlement") == printed("""
-      {settlement_header}
-      Ada,Toronto,CA-ON,0.00,136.18,133.00,3.18,0.00
-      Ada,Boston,US-MA,0.00,163.82,160.00,3.82,0.00
-      """)
-    expect run_command("tour --year 2027 --csv settlement") == printed("""
-      {settlement_header}
-      Ada,Toronto,CA-ON,600.00,133.00,133.00,0.00,0.00
-      Ada,Boston,US-MA,600.00,110.00,60.00,50.00,0.00
-      Ada,New York,US-NY,200.00,0.00,0.00,0.00,0.00
-      """)
-  })
-}
-
-test "a tax with no jurisdiction is refused, and so is an allowance with a place" with scenarios {
-  (lines, message) = each(
-    ("Ada,2027-01-07,tax,2026-12-28,2027-01-03,150.00,,", "line 3: a tax needs a jurisdiction"),
-    (
-      "Ada,2027-01-07,tax,2026-12-28,,30.00,,US-MA\n"
-        + "Ada,2027-01-07,allowance,2026-12-28,2026-12-30,220.00,Boston,US-MA",
-      "line 4: an allowance is apportioned, so leave its place blank",
-    ),
-  )
-  with_tour(Files { ..new_year_week, payslips: "{new_year_salary}\n{lines}" }, () => {
-    expect run_command("tour")
-      == CommandResult { exit_code: 1, stderr: "tourdays: payslips.csv, {message}\n" }
-  })
-}
-
 test "allowances and tax that look wrong are pointed out, to just their own performer"
     with scenarios {
   files = Files {
@@ -648,60 +534,6 @@ test "another year's uncounted fee is pointed out, if it's where a limit applies
       Check: payslips.csv, line 3 has a fee in Montréal (CA-QC), but that day isn't counted there.
       Check: payslips.csv, line 6 has a fee in Salem (US-MA), but that day isn't counted there.
       """)
-  })
-}
-
-test "an allowance that's taken back and paid again is covered in the year when it's kept"
-    with scenarios {
-  payslips = """
-    {new_year_salary}
-    Ada,2026-12-24,allowance,2026-12-28,2027-01-03,972.00,,
-    Ada,2026-12-28,allowance,2026-12-28,2027-01-03,-972.00,,
-    Ada,2027-01-07,allowance,2026-12-28,2027-01-03,972.00,,
-    Ada,2027-01-14,allowance,2026-12-28,2027-01-03,-243.00,,
-    """
-  with_tour(Files { ..new_year_week, payslips }, () => {
-    expect run_command("tour --year 2026 --csv returns") == printed(returns_header)
-    expect run_command("tour --year 2027 --csv settlement") == printed("""
-      {settlement_header}
-      Ada,Toronto,CA-ON,600.00,399.00,266.00,133.00,0.00
-      Ada,Boston,US-MA,600.00,330.00,220.00,110.00,0.00
-      Ada,New York,US-NY,200.00,0.00,0.00,0.00,0.00
-      """)
-  })
-}
-
-test "next year's reversal uncovers days in that year, unless another line has them"
-    with scenarios {
-  payslips = """
-    {new_year_salary}
-    Ada,2026-12-24,allowance,2026-12-28,2027-01-03,972.00,,
-    Ada,2027-01-07,allowance,2026-12-28,2027-01-03,-972.00,,
-    Ada,2026-12-31,allowance,2026-12-29,2026-12-29,10.00,,
-    """
-  with_tour(Files { ..new_year_week, payslips }, () => {
-    expect run_command("tour --year 2026 --csv settlement") == CommandResult {
-      exit_code: 0,
-      stdout: """
-        {settlement_header}
-        Ada,Toronto,CA-ON,0.00,532.00,266.00,266.00,0.00
-        Ada,Boston,US-MA,0.00,450.00,220.00,230.00,0.00
-
-        """,
-      stderr: "Ada: Check: no allowance line covers 3 days (2026-12-28 to 2026-12-31), worth 197.00.\n",
-    }
-
-    expect run_command("tour --year 2027 --csv settlement") == CommandResult {
-      exit_code: 0,
-      stdout: """
-        {settlement_header}
-        "Ada","Toronto","CA-ON","600.00","-532.00","-266.00","-266.00","0.00"
-        "Ada","Boston","US-MA","600.00","-440.00","-140.00","-300.00","0.00"
-        Ada,New York,US-NY,200.00,0.00,0.00,0.00,0.00
-
-        """,
-      stderr: "Ada: Check: no allowance line covers 3 days (2027-01-01 to 2027-01-03), worth 209.00.\n",
-    }
   })
 }
 

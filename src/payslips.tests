@@ -1,5 +1,8 @@
+import server/scenarios { CommandResult, run_command }
 import ./fixtures { Files, boston, date, london, refusal }
+import ./main { with_tour }
 import ./model { Model }
+import ./weeks { new_year_salary, new_year_week }
 import ./worlds { Offset, World, on }
 
 fn work(payslips: Str) -> Work { payments(Files { payslips }.tour().slip_lines[0])[0].work }
@@ -70,4 +73,19 @@ test "an amount is never rounded, cut down or assumed" {
 
 test "pay for someone who isn't in the cast is refused" {
   expect problem("Anne,2027-01-02,fee,2026-12-28,,90,,").ends_with(`"Anne" isn't in cast.csv`)
+}
+
+test "a tax with no jurisdiction is refused, and so is an allowance with a place" with scenarios {
+  (lines, message) = each(
+    ("Ada,2027-01-07,tax,2026-12-28,2027-01-03,150.00,,", "line 3: a tax needs a jurisdiction"),
+    (
+      "Ada,2027-01-07,tax,2026-12-28,,30.00,,US-MA\n"
+        + "Ada,2027-01-07,allowance,2026-12-28,2026-12-30,220.00,Boston,US-MA",
+      "line 4: an allowance is apportioned, so leave its place blank",
+    ),
+  )
+  with_tour(Files { ..new_year_week, payslips: "{new_year_salary}\n{lines}" }, () => {
+    expect run_command("tour")
+      == CommandResult { exit_code: 1, stderr: "tourdays: payslips.csv, {message}\n" }
+  })
 }

@@ -1,7 +1,10 @@
+import server/scenarios { run_command }
 import ./exports
 import ./fixtures { Files }
+import ./main { printed, with_tour }
 import ./model_tables { Expected, rows_of }
 import ./spans { all_time }
+import ./weeks { new_year_week, settlement_header }
 import ./worlds { AllowanceSlip, Leg, Member, Offset, Period, Town, World, on }
 
 test "allowances paid and tax withheld add up to my slips" (world: World, period: Period) {
@@ -110,4 +113,60 @@ test "a jurisdiction whose cities cancel out is listed, but a place that comes t
   expect settlement.places.map(place => place.area.city else "") == ["", "Boston"]
   expect settlement.jurisdictions
     == [Balance { area: Area { jurisdiction: "MA", city: none }, amounts: Amounts {} }]
+}
+
+test "a statement sets allowances paid and tax withheld beside earnings" with scenarios {
+  with_tour(new_year_week, () => {
+    expect run_command("tour --year 2027") == printed("""
+      == Ada ==
+      Home: New York (US-NY)
+      Period: 2027-01-01 to 2027-12-31
+      Days: 2 show, 1 travel
+      Pay received: 1,400.00
+
+      Place       Present  Duty    Salary  Fees  Earnings  Allow. days  Allowances
+      CA-ON             2     2    600.00  0.00    600.00            3      209.00
+        Toronto         2     2    600.00  0.00    600.00            3      209.00
+      US-MA             0     0    600.00  0.00    600.00            0        0.00
+        Boston          0     0    600.00  0.00    600.00            0        0.00
+      US-NY             1     1    200.00  0.00    200.00            0        0.00
+        New York        1     1    200.00  0.00    200.00            0        0.00
+      Total             3     3  1,400.00  0.00  1,400.00            3      209.00
+
+      Place       Earnings  Allow. paid  Covered  Excess  Withheld
+      CA-ON         600.00       328.40   266.00   62.40      0.00
+        Toronto     600.00       328.40   266.00   62.40      0.00
+      US              0.00         0.00     0.00    0.00    150.00
+      US-MA         600.00       271.60   220.00   51.60     30.00
+        Boston      600.00       271.60   220.00   51.60      0.00
+      US-NY         200.00         0.00     0.00    0.00     42.50
+        New York    200.00         0.00     0.00    0.00     12.50
+      Total       1,400.00       600.00   486.00  114.00    222.50
+
+      No day limit applies.
+      """)
+  })
+}
+
+test "the settlement has everyone's cities, each jurisdiction's after its tax with no city"
+    with scenarios {
+  files = Files {
+    ..new_year_week,
+    cast: "Ada,New York,US-NY,,\nBo,Boston,US-MA,,",
+    payslips: "{new_year_week.payslips}\nBo,2027-01-07,salary,2026-12-28,2027-01-03,700.00,,",
+  }
+
+  with_tour(files, () => {
+    expect run_command("tour --csv settlement") == printed("""
+      {settlement_header}
+      Ada,Toronto,CA-ON,600.00,328.40,266.00,62.40,0.00
+      Ada,,US,0.00,0.00,0.00,0.00,150.00
+      Ada,,US-MA,0.00,0.00,0.00,0.00,30.00
+      Ada,Boston,US-MA,600.00,271.60,220.00,51.60,0.00
+      Ada,,US-NY,0.00,0.00,0.00,0.00,30.00
+      Ada,New York,US-NY,200.00,0.00,0.00,0.00,12.50
+      Bo,Toronto,CA-ON,300.00,0.00,0.00,0.00,0.00
+      Bo,Boston,US-MA,400.00,0.00,0.00,0.00,0.00
+      """)
+  })
 }
