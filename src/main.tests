@@ -4,8 +4,8 @@ import ./fixtures { Files, rules_csv }
 import ./model_pages { expected_page, expected_remarks, is_modeled }
 import ./model_tables { Expected, rows_of }
 import ./weeks {
-  montreal_week, new_year_salary, new_year_week, new_yorker_rows, returns_header, untoured_rules,
-  week_heading, week_salary,
+  montreal_week, new_year_salary, new_year_week, new_yorker_rows, untoured_rules, week_heading,
+  week_salary,
 }
 import ./worlds { Period, World, on }
 
@@ -289,43 +289,6 @@ test "an export keeps a long salary's figures, and warns of its unlisted days" w
   })
 }
 
-test "a home and a city's rates are found whatever their accents" with scenarios {
-  files = Files {
-    ..montreal_week,
-    more_rules: "CA-QC,MONTREAL,,,90,67.50",
-    cast: "Ada,New York,US-NY,,\nLuc,Montreal,CA-QC,,",
-    payslips: week_salary("Ada") + week_salary("Luc"),
-    limits: "Québec stay,CA-QC,any_part,90,180,75,visitors",
-  }
-
-  with_tour(files, () => {
-    expect run_command("tour") == printed("""
-      {week_heading("Ada")}
-      {new_yorker_rows.replace("396.00", "495.00")}
-
-      No day limit is near on the recorded days, 2027-03-01 to 2027-03-06.
-
-
-      {week_heading("Luc", home: "Montréal (CA-QC)")}
-      CA-QC             6     6  1,200.00  0.00  1,200.00            0        0.00
-        Montréal        6     6  1,200.00  0.00  1,200.00            0        0.00
-      Total             6     6  1,200.00  0.00  1,200.00            0        0.00
-
-      No day limit applies.
-      """)
-  })
-}
-
-test "two rows of rates that differ only in accents are refused" with scenarios {
-  more_rules = "CA-QC,Montréal,,,90,67.50\nCA-QC,Montreal,,,95,70"
-  with_tour(Files { ..montreal_week, more_rules }, () => {
-    expect run_command("tour") == CommandResult {
-      exit_code: 1,
-      stderr: "tourdays: rules.csv, line 5: an earlier row has rates for the same place and date\n",
-    }
-  })
-}
-
 test "rates for a city that's never visited are pointed out to whoever may have lost them"
     with scenarios {
   files = Files {
@@ -577,24 +540,6 @@ test "lines that are paid over 300 days from their dates are pointed out, in any
       Check: payslips.csv, line 3 is paid on 2026-01-07, but runs from 2026-12-28.
       Check: payslips.csv, line 4 is paid on 2027-01-07, but runs from 2026-01-02.
       Check: payslips.csv, line 6 is paid on 2027-10-26, but runs from 2026-12-29.
-      """)
-  })
-}
-
-test "a Turkish name matches its own capitals, in the files and in --performer" with scenarios {
-  files = Files {
-    ..new_year_week,
-    cast: "Ada,New York,US-NY,,\nElif Yılmaz,New York,US-NY,,",
-    absences: "elif yilmaz,2026-12-29,2026-12-30,sick,,",
-    payslips: "{new_year_salary}\nELİF YILMAZ,2027-01-07,salary,2026-12-28,2027-01-03,1000.00,,",
-  }
-
-  with_tour(files, () => {
-    expect run_command("tour --performer 'ELİF YILMAZ' --csv returns") == printed("""
-      {returns_header}
-      Elif Yılmaz,CA-ON,600,0,0
-      Elif Yılmaz,US-MA,200,0,0
-      Elif Yılmaz,US-NY,200,0,0
       """)
   })
 }

@@ -1,10 +1,18 @@
+// How names match across the files. rules.tests has which spellings are one city.
 import random
+import server/scenarios { CommandResult, run_command }
 import ./fixtures { Files, refusal }
+import ./main { printed, with_tour }
 import ./returns
 import ./spans { all_time }
-import ./totals { Figures }
-import ./worlds { World }
 import ./statements
+import ./totals { Figures }
+import ./tour { Tour }
+import ./weeks {
+  montreal_week, new_year_salary, new_year_week, new_yorker_rows, returns_header, week_heading,
+  week_salary,
+}
+import ./worlds { World }
 
 // What a cell can hold without its author seeing it.
 table Unseen       | characters: Str {
@@ -73,7 +81,7 @@ fn outcome(input: Tour, position: Size) -> (List<(Int, Figures)>, List<Int>) {
 test "what can't be seen in a name changes no figure" (world: World, seed: u32) {
   files = world.files().by_name()
   var rng = random.new(seed)
-  input = read(name => pasted(files[name].replace("Port", "Old Port"), edit rng))
+  input = tour.read(name => pasted(files[name].replace("Port", "Old Port"), edit rng))
   for position in 0..world.cast.size {
     expect outcome(input, position) == outcome(world.files().tour(), position)
   }
@@ -85,7 +93,7 @@ test "a city's accents change no figure, in whichever files they're typed" (
 ) {
   files = world.files().by_name()
   var rng = random.new(seed)
-  input = read(name => accented(files[name], edit rng))
+  input = tour.read(name => accented(files[name], edit rng))
   for position in 0..world.cast.size {
     (lines, peaks) = outcome(input, position)
     (plain_lines, plain_peaks) = outcome(world.files().tour(), position)
@@ -153,4 +161,59 @@ test "a name that only looks blank is refused like one that is" {
     (Files { limits: "{blank},UK,midnight,4,6,3,everyone" }, "the limit's name is blank"),
   )
   expect refusal(() => { _ = files.tour() }).ends_with(ending)
+}
+
+test "a home and a city's rates are found whatever their accents" with scenarios {
+  files = Files {
+    ..montreal_week,
+    more_rules: "CA-QC,MONTREAL,,,90,67.50",
+    cast: "Ada,New York,US-NY,,\nLuc,Montreal,CA-QC,,",
+    payslips: week_salary("Ada") + week_salary("Luc"),
+    limits: "Québec stay,CA-QC,any_part,90,180,75,visitors",
+  }
+
+  with_tour(files, () => {
+    expect run_command("tour") == printed("""
+      {week_heading("Ada")}
+      {new_yorker_rows.replace("396.00", "495.00")}
+
+      No day limit is near on the recorded days, 2027-03-01 to 2027-03-06.
+
+
+      {week_heading("Luc", home: "Montréal (CA-QC)")}
+      CA-QC             6     6  1,200.00  0.00  1,200.00            0        0.00
+        Montréal        6     6  1,200.00  0.00  1,200.00            0        0.00
+      Total             6     6  1,200.00  0.00  1,200.00            0        0.00
+
+      No day limit applies.
+      """)
+  })
+}
+
+test "two rows of rates that differ only in accents are refused" with scenarios {
+  more_rules = "CA-QC,Montréal,,,90,67.50\nCA-QC,Montreal,,,95,70"
+  with_tour(Files { ..montreal_week, more_rules }, () => {
+    expect run_command("tour") == CommandResult {
+      exit_code: 1,
+      stderr: "tourdays: rules.csv, line 5: an earlier row has rates for the same place and date\n",
+    }
+  })
+}
+
+test "a Turkish name matches its own capitals, in the files and in --performer" with scenarios {
+  files = Files {
+    ..new_year_week,
+    cast: "Ada,New York,US-NY,,\nElif Yılmaz,New York,US-NY,,",
+    absences: "elif yilmaz,2026-12-29,2026-12-30,sick,,",
+    payslips: "{new_year_salary}\nELİF YILMAZ,2027-01-07,salary,2026-12-28,2027-01-03,1000.00,,",
+  }
+
+  with_tour(files, () => {
+    expect run_command("tour --performer 'ELİF YILMAZ' --csv returns") == printed("""
+      {returns_header}
+      Elif Yılmaz,CA-ON,600,0,0
+      Elif Yılmaz,US-MA,200,0,0
+      Elif Yılmaz,US-NY,200,0,0
+      """)
+  })
 }
