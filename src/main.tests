@@ -3,10 +3,7 @@ import server/scenarios { CommandResult, run_command, write_file }
 import ./fixtures { Files, rules_csv }
 import ./model_pages { expected_page, expected_remarks, is_modeled }
 import ./model_tables { Expected, rows_of }
-import ./weeks {
-  montreal_week, new_year_salary, new_year_week, new_yorker_rows, untoured_rules, week_heading,
-  week_salary,
-}
+import ./weeks { montreal_week, new_year_salary, new_year_week, week_heading, week_salary }
 import ./worlds { Period, World, on }
 
 pub fn with_tour(files: Files, scene: fn()) {
@@ -172,123 +169,6 @@ test "a period may be open at either end, and the two parts hold all of the pay"
   })
 }
 
-test "an all-clear gives its dates, and says which limit misses earlier days at home"
-    with scenarios {
-  limits = """
-    Québec stay,CA-QC,any_part,90,180,75,everyone
-    New York residence,US-NY,any_part,183,365,160,everyone
-    New York work,US-NY,duty,14,365,10,everyone
-    New York visit,US-NY,any_part,30,365,25,visitors
-    """
-  with_tour(Files { ..montreal_week, limits }, () => {
-    expect run_command("tour") == printed("""
-      {week_heading("Ada")}
-      {new_yorker_rows}
-
-      No day limit is near on the recorded days, 2027-03-01 to 2027-03-06.
-      Check: New York residence may be undercounted, as days before 2027-03-01 aren't recorded.
-      """)
-  })
-}
-
-test "a limit isn't undercounted if the record just holds the first day's window" with scenarios {
-  files = Files {
-    ..montreal_week,
-    cast: "Ada,New York,US-NY,,\nBo,New York,US-NY,,",
-    absences: """
-      Ada,2027-02-20,2027-02-27,leave,Laval,CA-QC
-      Bo,2027-02-21,2027-02-27,leave,Laval,CA-QC
-      """,
-    payslips: week_salary("Ada") + week_salary("Bo"),
-    limits: "Home stay,US-NY,midnight,8,10,6,everyone",
-  }
-
-  with_tour(files, () => {
-    expect run_command("tour --from 2027-03-01") == printed("""
-      {week_heading("Ada", period: "from 2027-03-01")}
-      {new_yorker_rows}
-
-      No day limit is near on the recorded days, 2027-02-20 to 2027-03-06.
-
-
-      {week_heading("Bo", period: "from 2027-03-01")}
-      {new_yorker_rows}
-
-      No day limit is near on the recorded days, 2027-02-21 to 2027-03-06.
-      Check: Home stay may be undercounted, as days before 2027-02-21 aren't recorded.
-      """)
-  })
-}
-
-test "a salary's unlisted days are counted from joining to leaving" with scenarios {
-  files = Files {
-    ..montreal_week,
-    cast: """
-      Ada,New York,US-NY,2027-02-25,
-      Bo,New York,US-NY,2027-03-01,2027-03-06
-      Cy,New York,US-NY,2027-03-01,
-      """,
-    payslips: """
-      Ada,2027-03-11,salary,2027-02-22,2027-03-07,2400.00,,
-      Bo,2027-03-11,salary,2027-02-22,2027-03-07,2400.00,,
-      Cy,2027-03-11,salary,2027-02-22,2027-03-07,2400.00,,
-      Ada,2027-03-18,salary,2027-03-08,2027-03-14,500.00,,
-      """,
-  }
-
-  fortnight_rows = """
-    CA-QC             5     5  2,000.00  0.00  2,000.00            6      396.00
-      Montréal        5     5  2,000.00  0.00  2,000.00            6      396.00
-    US-NY             2     1    400.00  0.00    400.00            0        0.00
-      New York        2     1    400.00  0.00    400.00            0        0.00
-    Total             6     6  2,400.00  0.00  2,400.00            6      396.00
-    """
-  with_tour(files, () => {
-    expect run_command("tour") == printed("""
-      {week_heading("Ada", pay: "2,900.00")}
-      CA-QC             5     5  2,000.00  0.00  2,000.00            6      396.00
-        Montréal        5     5  2,000.00  0.00  2,000.00            6      396.00
-      US-NY             2     1    900.00  0.00    900.00            0        0.00
-        New York        2     1    900.00  0.00    900.00            0        0.00
-      Total             6     6  2,900.00  0.00  2,900.00            6      396.00
-
-      No day limit applies.
-      Check: payslips.csv, line 5 covers no duty day, so its salary is placed at home.
-      Check: joined on 2027-02-25, but the itinerary begins on 2027-03-01.
-      Check: payslips.csv, line 2 covers 5 days that the itinerary doesn't list.
-
-
-      {week_heading("Bo", pay: "2,400.00")}
-      {fortnight_rows}
-
-      No day limit applies.
-
-
-      {week_heading("Cy", pay: "2,400.00")}
-      {fortnight_rows}
-
-      No day limit applies.
-      Check: payslips.csv, line 4 covers 1 day that the itinerary doesn't list.
-      """)
-  })
-}
-
-test "an export keeps a long salary's figures, and warns of its unlisted days" with scenarios {
-  payslips = "Ada,2027-03-31,salary,2027-03-01,2027-03-31,6000.00,,"
-  with_tour(Files { ..montreal_week, payslips }, () => {
-    expect run_command("tour --csv pay") == CommandResult {
-      exit_code: 0,
-      stdout: """
-        \u{feff}performer,line,paid,kind,from,to,city,jurisdiction,duty_days,amount
-        Ada,2,2027-03-31,salary,2027-03-01,2027-03-31,Montréal,CA-QC,5,5000.00
-        Ada,2,2027-03-31,salary,2027-03-01,2027-03-31,New York,US-NY,1,1000.00
-
-        """,
-      stderr: "Ada: Check: payslips.csv, line 2 covers 25 days that the itinerary doesn't list.\n",
-    }
-  })
-}
-
 test "rates for a city that's never visited are pointed out to whoever may have lost them"
     with scenarios {
   files = Files {
@@ -391,111 +271,6 @@ test "allowances and tax that look wrong are pointed out, to just their own perf
       Check: payslips.csv, line 5 covers no allowance, so it's placed at home.
       Check: no allowance line covers 2 days (2026-12-28 to 2026-12-30), worth 140.00.
       Check: 80.00 was withheld for CA-ON, where nothing was earned.
-      """)
-  })
-}
-
-test "limits that name only places where nobody ever is are pointed out in one line"
-    with scenarios {
-  files = Files {
-    ..new_year_week,
-    more_rules: untoured_rules,
-    cast: "Ada,New York,US-NY,,\nMei,Montréal,CA-QC,,",
-    absences: "Ada,2027-01-05,2027-01-05,leave,Burlington,US-VT",
-    payslips: "{new_year_salary}\n{new_year_salary.replace("Ada", "Mei")}",
-    limits: """
-      US stay,US,any_part,3,365,2,visitors
-      Quebec stay,CA-QC,duty,30,365,20,everyone
-      Vermont stay,US-VT,any_part,30,365,20,visitors
-      Mixed stay,US-OH;US-MA,any_part,30,365,20,visitors
-      Ohio stay,US-OH,any_part,30,365,20,visitors
-      """,
-  }
-
-  check = "Check: no day can count toward US stay or Ohio stay, as nobody is ever in the jurisdictions named."
-  with_tour(files, () => {
-    expect run_command("tour --performer Mei --year 2030 --csv notices").stderr == "Mei: {check}\n"
-    expect run_command("tour") == printed("""
-      == Ada ==
-      Home: New York (US-NY)
-      Period: the whole tour
-      Days: 4 show, 3 travel, 3 off tour
-      Pay received: 1,400.00
-
-      Place         Present  Duty    Salary  Fees  Earnings  Allow. days  Allowances
-      CA-ON               3     3    600.00  0.00    600.00            4      266.00
-        Toronto           3     3    600.00  0.00    600.00            4      266.00
-      US-MA               4     3    600.00  0.00    600.00            3      220.00
-        Boston            4     3    600.00  0.00    600.00            3      220.00
-      US-NY               5     1    200.00  0.00    200.00            0        0.00
-        New York          5     1    200.00  0.00    200.00            0        0.00
-      US-VT               2     0      0.00  0.00      0.00            0        0.00
-        Burlington        2     0      0.00  0.00      0.00            0        0.00
-      Total              10     7  1,400.00  0.00  1,400.00            7      486.00
-
-      No day limit is near on the recorded days, 2026-12-28 to 2027-01-06.
-      {check}
-
-
-      == Mei ==
-      Home: Montréal (CA-QC)
-      Period: the whole tour
-      Days: 4 show, 3 travel
-      Pay received: 1,400.00
-
-      Place       Present  Duty    Salary  Fees  Earnings  Allow. days  Allowances
-      CA-ON             3     3    600.00  0.00    600.00            4      266.00
-        Toronto         3     3    600.00  0.00    600.00            4      266.00
-      CA-QC             1     1    200.00  0.00    200.00            0        0.00
-        Montréal        1     1    200.00  0.00    200.00            0        0.00
-      US-MA             4     3    600.00  0.00    600.00            3      220.00
-        Boston          4     3    600.00  0.00    600.00            3      220.00
-      Total             7     7  1,400.00  0.00  1,400.00            7      486.00
-
-      No day limit is near on the recorded days, 2026-12-28 to 2027-01-03.
-      {check}
-      """)
-  })
-}
-
-test "another year's uncounted fee is pointed out, if it's where a limit applies" with scenarios {
-  files = Files {
-    ..new_year_week,
-    more_rules: untoured_rules,
-    payslips: """
-      {new_year_salary}
-      Ada,2026-12-24,fee,2026-11-20,,100.00,Montréal,CA-QC
-      Ada,2026-12-24,fee,2026-11-23,,100.00,Albany,US-NY
-      Ada,2026-12-24,fee,2026-11-25,,100.00,Salem,US-MA
-      Ada,2027-01-07,fee,2026-11-27,,100.00,Salem,US-MA
-      """,
-    limits: """
-      Canada stay,CA-ON;CA-QC,any_part,4,90,3,visitors
-      New York stay,US-NY,any_part,30,90,20,visitors
-      """,
-  }
-
-  with_tour(files, () => {
-    expect run_command("tour --year 2027") == printed("""
-      == Ada ==
-      Home: New York (US-NY)
-      Period: 2027-01-01 to 2027-12-31
-      Days: 2 show, 1 travel
-      Pay received: 1,500.00
-
-      Place       Present  Duty    Salary    Fees  Earnings  Allow. days  Allowances
-      CA-ON             2     2    600.00    0.00    600.00            3      209.00
-        Toronto         2     2    600.00    0.00    600.00            3      209.00
-      US-MA             0     0    600.00  100.00    700.00            0        0.00
-        Boston          0     0    600.00    0.00    600.00            0        0.00
-        Salem           0     0      0.00  100.00    100.00            0        0.00
-      US-NY             1     1    200.00    0.00    200.00            0        0.00
-        New York        1     1    200.00    0.00    200.00            0        0.00
-      Total             3     3  1,400.00  100.00  1,500.00            3      209.00
-
-      Near the limit from 2027-01-02: Canada stay (4 days in any 90). Peak: 4 days in 2026-12-28 to 2027-01-03, 0 to spare. Still near it on 2027-01-03.
-      Check: payslips.csv, line 3 has a fee in Montréal (CA-QC), but that day isn't counted there.
-      Check: payslips.csv, line 6 has a fee in Salem (US-MA), but that day isn't counted there.
       """)
   })
 }

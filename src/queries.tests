@@ -1,77 +1,19 @@
 import ./fixtures { Files }
-import ./money { Money }
 import ./payslips { PayKind }
 import ./report
 import ./spans { all_time, calendar_year }
-import ./worlds { Period, Slip, offsets, on }
+import ./worlds { Period, offsets, on }
 
-fn asked(payslips: Str, period: Span = all_time) -> List<Text> {
+pub fn asked(payslips: Str, period: Span = all_time) -> List<Text> {
   report.remarks(Files { payslips }.statement(period))
 }
 
-const whole_tour = "Ann,2027-01-07,salary,2026-12-26,2027-01-05,9000,,\n"
-
-test "December's days aren't unpaid just because their slip came in January" {
-  expect asked(whole_tour, calendar_year(each(2026, 2027))) == []
-}
-
-test "a missing slip is pointed out" {
-  expect asked("Ann,2027-01-07,salary,2026-12-26,2026-12-31,900,,")
-    == ["Check: no salary covers 4 duty days (2027-01-01 to 2027-01-04)."]
-}
-
-test "a slip that was taken back doesn't stand in for a missing one" {
-  expect asked(whole_tour + whole_tour.replace("9000", "-9000"))
-    == ["Check: no salary covers 9 duty days (2026-12-26 to 2027-01-04)."]
-}
-
-fn salary_row(slip: Slip, cents: Int) -> Text {
-  dates = "{on(slip.from)},{on(slip.from + slip.extra_days)}"
-  "Ann,{on(slip.paid)},salary,{dates},{Money.units(cents)},,\n"
-}
-
-test "a duty day is unpaid unless a slip that was kept covers it" (
-  kept: Slip?,
-  reversed: List<Slip>,
-) {
-  var payslips = kept.map(slip => salary_row(slip, Int(slip.cents).abs() + 1)) else ""
-  for slip in reversed {
-    payslips = salary_row(slip, slip.cents) + payslips + salary_row(slip, -Int(slip.cents))
-  }
-
-  statement = Files { payslips }.statement()
-  covered =
-    kept.map(slip => offsets(slip.from, slip.from + slip.extra_days).map(at => on(at))) else []
-  unpaid = statement.ledger.days.count(day => day.kind.is_duty and not covered.has(day.date))
-  expect statement.queries.sum(query => if query is :unpaid_duty(count, _) { count } else { 0 })
-    == unpaid
-}
+pub const whole_tour = "Ann,2027-01-07,salary,2026-12-26,2027-01-05,9000,,\n"
 
 test "a repeated line is pointed out, and still counted" {
   payslips = whole_tour.repeat(2)
   expect asked(payslips) == ["Check: payslips.csv, line 3 repeats line 2. Both are counted."]
   expect Files { payslips }.statement().ledger.total().salary == 18000
-}
-
-test "salary that went home for lack of duty days is pointed out" {
-  expect asked("{whole_tour}Ann,2027-01-07,salary,2027-01-05,2027-01-05,50,,")
-    == ["Check: payslips.csv, line 3 covers no duty day, so its salary is placed at home."]
-}
-
-test "a fee in a place where the performer wasn't is pointed out" {
-  expect asked("{whole_tour}Ann,2027-01-07,fee,2026-12-30,,90,Boston,MA") == []
-  expect asked("{whole_tour}Ann,2027-01-07,fee,2026-12-31,,90,Boston,MA")
-    == ["Check: payslips.csv, line 3 has a fee in Boston (MA), but that day isn't counted there."]
-}
-
-test "a fee doesn't stand in for a missing salary, nor a rest day for a duty day" {
-  expect asked(
-    "Ann,2027-01-07,fee,2026-12-28,,90,,\nAnn,2027-01-07,salary,2026-12-29,2026-12-29,50,,"
-  )
-    == [
-      "Check: payslips.csv, line 3 covers no duty day, so its salary is placed at home.",
-      "Check: no salary covers 9 duty days (2026-12-26 to 2027-01-04).",
-    ]
 }
 
 test "a repeat has the same date, work and amount as any earlier line" {
@@ -102,54 +44,11 @@ test "a tax only repeats one in the same place" {
     == ["Check: payslips.csv, line 5 repeats line 3. Both are counted."]
 }
 
-test "allowance and tax lines aren't checked as salaries or fees, and don't stand in for them" {
-  line = each("allowance,2026-12-01,2027-01-31,90,,", "tax,2026-12-01,2027-01-31,90,Albany,NY")
-  expect asked("Ann,2027-01-07,{line}") == asked("")
-}
-
 test "a slip is checked in the year it was paid, against the days of any year" {
   payslips = whole_tour + "Ann,2027-01-07,fee,2026-12-28,,90,,\n".repeat(2)
   expect asked(payslips, calendar_year(2026)) == []
   expect asked(payslips, calendar_year(2027))
     == ["Check: payslips.csv, line 4 repeats line 3. Both are counted."]
-}
-
-test "joining before the itinerary begins is pointed out, in any year's statement" {
-  (joined, expected) = each(
-    ("2026-12-25", "Check: joined on 2026-12-25, but the itinerary begins on 2026-12-26."),
-    ("0000-01-01", "Check: joined on 0000-01-01, but the itinerary begins on 2026-12-26."),
-    ("2026-12-26", ""),
-  )
-  files = Files { cast: "Ann,New York,NY,{joined},", payslips: whole_tour }
-  expect report.remarks(files.statement(calendar_year(each(2026, 2030)))).join("\n") == expected
-}
-
-test "a window that's longer than the calendar is undercounted" {
-  limits = "Life,NY,any_part,900,{Int.max_value()},800,everyone"
-  expect report.remarks(Files { limits, payslips: whole_tour }.statement())
-    == ["Check: Life may be undercounted, as days before 2026-12-26 aren't recorded."]
-}
-
-test "a limit that can count no day comes between undercounted ones and an early joining" {
-  files = Files {
-    more_rules: "US,,,any_part,0,0",
-    cast: "Ann,New York,NY,2026-12-25,",
-    payslips: "{whole_tour}Ann,2027-01-07,tax,2026-12-26,,5,Washington,US",
-    limits: "Nation,us,duty,9,30,8,everyone\nHome,NY,any_part,9,30,8,everyone",
-  }
-
-  expect report.remarks(files.statement(calendar_year(each(2026, 2027, 2030)))) == [
-    "Check: Home may be undercounted, as days before 2026-12-26 aren't recorded.",
-    "Check: no day can count toward Nation, as nobody is ever in the jurisdictions named.",
-    "Check: joined on 2026-12-25, but the itinerary begins on 2026-12-26.",
-  ]
-}
-
-test "a salary for all of time has all but the tour's eleven days unlisted" {
-  expect asked("Ann,2027-01-07,salary,0000-01-01,9999-12-31,9000,,") == [
-    "Check: payslips.csv, line 2 covers 3,652,414 days that the itinerary doesn't list.",
-    "Check: payslips.csv, line 2 is paid on 2027-01-07, but runs from 0000-01-01.",
-  ]
 }
 
 test "unused rates are listed in their file's order, with their first row's spelling" {

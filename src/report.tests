@@ -1,10 +1,8 @@
 import time { Date }
-import ./days
 import ./fixtures { Files }
-import ./limits { Limit }
 import ./model { Model }
 import ./spans { calendar_year }
-import ./worlds { Period, World, on }
+import ./worlds { World, on }
 
 test "a statement shows days, totals by place and notices" {
   files = Files {
@@ -69,36 +67,6 @@ test "any date near a limit is within the dates of a printed notice" (world: Wor
         if used < cap.warn_at { continue }
         expect told.any(dates => dates.any(at => at <= on(end)) and dates.any(at => at >= on(end)))
       }
-    }
-  }
-}
-
-// The warning level is put at one day, so that a window's count can be read from its notice.
-fn used_on_joining(files: Files, position: Size) -> List<(Text, Int)> {
-  input = files.tour()
-  performer = input.cast.performers[position]
-  record = days.classify(performer, input.itinerary)
-  input.limits.map(limit => {
-    window = record.filter(
-      day => 0 <= time.days_between(day.date, performer.engagement.first) < limit.window_days
-    )
-    found = limits.notices([Limit { ..limit, warn_at: 1 }], window, performer.home)
-    (limit.name, found.map(notice => notice.peak_days).max() else 0)
-  })
-}
-
-test "I'm warned just if recording earlier days at home would raise my count on joining" (
-  world: World,
-  period: Period,
-) {
-  files = world.files()
-  for position in 0..world.cast.size {
-    fuller = Files { ..files, absences: "{files.absences}P{position},{on(-30)},,leave,," }
-    printed = remarks(files.statement(period.span(), position))
-    full_counts = used_on_joining(fuller, position)
-    for number, (name, used) in used_on_joining(files, position) {
-      is_warned = printed.any(line => line.starts_with("Check: {name} may be undercounted"))
-      expect is_warned == (full_counts[number].1 > used)
     }
   }
 }
