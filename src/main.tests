@@ -3,7 +3,6 @@ import server/scenarios { CommandResult, run_command, write_file }
 import ./fixtures { Files, rules_csv }
 import ./model_pages { expected_page, expected_remarks, is_modeled }
 import ./model_tables { Expected, rows_of }
-import ./weeks { montreal_week, new_year_salary, new_year_week, week_heading, week_salary }
 import ./worlds { Period, World, on }
 
 pub fn with_tour(files: Files, scene: fn()) {
@@ -166,155 +165,5 @@ test "a period may be open at either end, and the two parts hold all of the pay"
   with_tour(Files { payslips }, () => {
     output = run_command("tour {option}").stdout
     expect output.contains("Period: {period}\n") and output.contains("Pay received: {pay}\n")
-  })
-}
-
-test "rates for a city that's never visited are pointed out to whoever may have lost them"
-    with scenarios {
-  files = Files {
-    rules: """
-      jurisdiction,city,from,counting,daily_allowance,travel_allowance
-      US-NY,,,any_part,68,51
-      US-NY,NYC,,,92,69
-      US-NY,nyc,2027-03-04,,96,72
-      CA-QC,,,midnight,72,54
-      CA-QC,Laval,,,80,60
-      """,
-    itinerary: montreal_week.itinerary.replace("Montréal,CA-QC", "New York,US-NY"),
-    cast: "Ada,New York,US-NY,,\nLuc,Montréal,CA-QC,,",
-    payslips: week_salary("Ada") + week_salary("Luc"),
-  }
-
-  with_tour(files, () => {
-    expect run_command("tour") == printed("""
-      {week_heading("Ada")}
-      US-NY             6     6  1,200.00  0.00  1,200.00            0        0.00
-        New York        6     6  1,200.00  0.00  1,200.00            0        0.00
-      Total             6     6  1,200.00  0.00  1,200.00            0        0.00
-
-      No day limit applies.
-
-
-      {week_heading("Luc", home: "Montréal (CA-QC)")}
-      CA-QC             1     1    200.00  0.00    200.00            0        0.00
-        Montréal        1     1    200.00  0.00    200.00            0        0.00
-      US-NY             6     5  1,000.00  0.00  1,000.00            6      374.00
-        New York        6     5  1,000.00  0.00  1,000.00            6      374.00
-      Total             6     6  1,200.00  0.00  1,200.00            6      374.00
-
-      No day limit applies.
-      Check: rules.csv, line 3 has rates for NYC (US-NY), which isn't on the itinerary.
-      """)
-  })
-}
-
-test "allowances and tax that look wrong are pointed out, to just their own performer"
-    with scenarios {
-  files = Files {
-    ..new_year_week,
-    cast: "Ada,New York,US-NY,,\nBo,Albany,US-NY,,2026-12-30",
-    payslips: """
-      {new_year_salary}
-      Bo,2027-01-07,salary,2026-12-28,2026-12-30,600.00,,
-      Bo,2027-01-07,allowance,2026-12-29,2026-12-29,100.00,,
-      Bo,2027-01-07,allowance,2026-12-31,2027-01-03,50.00,,
-      Bo,2027-01-14,allowance,2026-12-29,2026-12-29,-30.00,,
-      Bo,2027-01-07,tax,2026-12-28,2026-12-30,40.00,,CA-ON
-      Bo,2027-01-07,tax,2026-12-28,2026-12-30,40.00,,CA-ON
-      Bo,2027-01-07,tax,2026-12-28,2026-12-30,25.00,,US-NY
-      """,
-  }
-
-  with_tour(files, () => {
-    expect run_command("tour") == printed("""
-      == Ada ==
-      Home: New York (US-NY)
-      Period: the whole tour
-      Days: 4 show, 3 travel
-      Pay received: 1,400.00
-
-      Place       Present  Duty    Salary  Fees  Earnings  Allow. days  Allowances
-      CA-ON             3     3    600.00  0.00    600.00            4      266.00
-        Toronto         3     3    600.00  0.00    600.00            4      266.00
-      US-MA             4     3    600.00  0.00    600.00            3      220.00
-        Boston          4     3    600.00  0.00    600.00            3      220.00
-      US-NY             2     1    200.00  0.00    200.00            0        0.00
-        New York        2     1    200.00  0.00    200.00            0        0.00
-      Total             7     7  1,400.00  0.00  1,400.00            7      486.00
-
-      No day limit applies.
-
-
-      == Bo ==
-      Home: Albany (US-NY)
-      Period: the whole tour
-      Days: 2 show, 1 travel, 1 off tour
-      Pay received: 600.00
-
-      Place     Present  Duty  Salary  Fees  Earnings  Allow. days  Allowances
-      US-MA           4     3  600.00  0.00    600.00            3      220.00
-        Boston        4     3  600.00  0.00    600.00            3      220.00
-      US-NY           2     0    0.00  0.00      0.00            0        0.00
-        Albany        2     0    0.00  0.00      0.00            0        0.00
-      Total           4     3  600.00  0.00    600.00            3      220.00
-
-      Place     Earnings  Allow. paid  Covered  Excess  Withheld
-      CA-ON         0.00         0.00     0.00    0.00     80.00
-      US-MA       600.00        70.00    80.00  -10.00      0.00
-        Boston    600.00        70.00    80.00  -10.00      0.00
-      US-NY         0.00        50.00     0.00   50.00     25.00
-        Albany      0.00        50.00     0.00   50.00      0.00
-      Total       600.00       120.00    80.00   40.00    105.00
-
-      No day limit applies.
-      Check: payslips.csv, line 8 repeats line 7. Both are counted.
-      Check: payslips.csv, line 5 covers no allowance, so it's placed at home.
-      Check: no allowance line covers 2 days (2026-12-28 to 2026-12-30), worth 140.00.
-      Check: 80.00 was withheld for CA-ON, where nothing was earned.
-      """)
-  })
-}
-
-test "lines that are paid over 300 days from their dates are pointed out, in any year"
-    with scenarios {
-  payslips = """
-    {new_year_salary}
-    Ada,2026-01-07,salary,2026-12-28,2027-01-03,700.00,,
-    Ada,2027-01-07,tax,2026-01-02,,50.00,,US
-    Ada,2027-10-25,fee,2026-12-29,,100.00,,
-    Ada,2027-10-26,fee,2026-12-29,,100.00,,
-    """
-  with_tour(Files { ..new_year_week, payslips }, () => {
-    expect run_command("tour --year 2027") == printed("""
-      == Ada ==
-      Home: New York (US-NY)
-      Period: 2027-01-01 to 2027-12-31
-      Days: 2 show, 1 travel
-      Pay received: 1,600.00
-
-      Place       Present  Duty    Salary    Fees  Earnings  Allow. days  Allowances
-      CA-ON             2     2    600.00    0.00    600.00            3      209.00
-        Toronto         2     2    600.00    0.00    600.00            3      209.00
-      US-MA             0     0    600.00  200.00    800.00            0        0.00
-        Boston          0     0    600.00  200.00    800.00            0        0.00
-      US-NY             1     1    200.00    0.00    200.00            0        0.00
-        New York        1     1    200.00    0.00    200.00            0        0.00
-      Total             3     3  1,400.00  200.00  1,600.00            3      209.00
-
-      Place       Earnings  Allow. paid  Covered  Excess  Withheld
-      CA-ON         600.00         0.00     0.00    0.00      0.00
-        Toronto     600.00         0.00     0.00    0.00      0.00
-      US              0.00         0.00     0.00    0.00     50.00
-      US-MA         800.00         0.00     0.00    0.00      0.00
-        Boston      800.00         0.00     0.00    0.00      0.00
-      US-NY         200.00         0.00     0.00    0.00      0.00
-        New York    200.00         0.00     0.00    0.00      0.00
-      Total       1,600.00         0.00     0.00    0.00     50.00
-
-      No day limit applies.
-      Check: payslips.csv, line 3 is paid on 2026-01-07, but runs from 2026-12-28.
-      Check: payslips.csv, line 4 is paid on 2027-01-07, but runs from 2026-01-02.
-      Check: payslips.csv, line 6 is paid on 2027-10-26, but runs from 2026-12-29.
-      """)
   })
 }

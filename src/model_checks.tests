@@ -2,7 +2,7 @@
 // program's calculations.
 //
 // It has every kind but one. No generated line is paid over 300 days from its dates, so that check
-// draws its own lines, in queries.tests.
+// draws its own lines, in queries_lines.tests.
 import ./model { Model }
 import ./model_tables { Expected }
 import ./money { Money }
