@@ -1,4 +1,7 @@
+import server/scenarios { run_command }
 import ./fixtures { Files }
+import ./main { printed, with_tour }
+import ./weeks { new_year_salary, new_year_week }
 
 fn paid(files: Files) -> List<Text> {
   files.statement().ledger.allowances
@@ -53,4 +56,33 @@ test "a no-break space doesn't lose a rate, or make the home city pay one" {
   expect visiting.has("2026-12-26 New York travel 69.00")
 
   expect paid(Files { cast: "Ann,New\u{a0}York,NY,," }) == paid(Files {})
+}
+
+test "the export of allowances follows absences, and rates that change" with scenarios {
+  files = Files {
+    ..new_year_week,
+    more_rules: """
+
+      US-MA,Boston,2026-12-30,,92,69
+      US-MA,,2026-12-29,,84,63
+      CA-ON,,2027-01-01,,78,58.50
+      """,
+    absences: """
+      Ada,2026-12-26,,leave,Salem,US-MA
+      Ada,2026-12-30,2026-12-31,sick,Boston,US-MA
+      Ada,2027-01-02,,leave,,
+      """,
+    payslips: new_year_salary,
+  }
+
+  with_tour(files, () => {
+    expect run_command("tour --csv allowances") == printed("""
+      \u{feff}performer,date,city,jurisdiction,rate,amount
+      Ada,2026-12-28,Boston,US-MA,travel,60.00
+      Ada,2026-12-29,Boston,US-MA,daily,84.00
+      Ada,2026-12-30,Boston,US-MA,daily,92.00
+      Ada,2026-12-31,Boston,US-MA,daily,92.00
+      Ada,2027-01-01,Toronto,CA-ON,travel,58.50
+      """)
+  })
 }

@@ -1,4 +1,7 @@
+import server/scenarios { run_command }
 import ./fixtures { Files, boston, buffalo, date, new_york }
+import ./main { printed, with_tour }
+import ./weeks { new_year_salary, new_year_week }
 
 fn diary(files: Files) -> List<Text> {
   tour = files.tour()
@@ -59,4 +62,36 @@ test "each way of counting treats arrivals, departures and inner journeys as it 
     day = Day { date: date("2026-03-01"), kind: :travel, morning, night }
     expect day.is_present(counting, place => place.jurisdiction == "NY") == expected[i]
   }
+}
+
+test "the export of days has an early trip, sickness, leave and a layoff" with scenarios {
+  files = Files {
+    ..new_year_week,
+    itinerary: """
+      {new_year_week.itinerary}
+      2027-01-04,,layoff,,
+      """,
+    absences: """
+      Ada,2026-12-26,,leave,Salem,US-MA
+      Ada,2026-12-30,2026-12-31,sick,Boston,US-MA
+      Ada,2027-01-02,,leave,,
+      """,
+    payslips: new_year_salary,
+  }
+
+  with_tour(files, () => {
+    expect run_command("tour --csv days") == printed("""
+      \u{feff}performer,date,kind,start_city,start_jurisdiction,end_city,end_jurisdiction
+      Ada,2026-12-26,off_tour,New York,US-NY,Salem,US-MA
+      Ada,2026-12-27,off_tour,Salem,US-MA,New York,US-NY
+      Ada,2026-12-28,travel,New York,US-NY,Boston,US-MA
+      Ada,2026-12-29,show,Boston,US-MA,Boston,US-MA
+      Ada,2026-12-30,sick,Boston,US-MA,Boston,US-MA
+      Ada,2026-12-31,sick,Boston,US-MA,Boston,US-MA
+      Ada,2027-01-01,show,Boston,US-MA,Toronto,CA-ON
+      Ada,2027-01-02,leave,Toronto,CA-ON,Toronto,CA-ON
+      Ada,2027-01-03,travel,Toronto,CA-ON,New York,US-NY
+      Ada,2027-01-04,layoff,New York,US-NY,New York,US-NY
+      """)
+  })
 }

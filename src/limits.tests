@@ -1,5 +1,8 @@
+import server/scenarios { run_command }
 import ./fixtures { Files, refusal }
+import ./main { with_tour }
 import ./spans { all_time, calendar_year }
+import ./weeks { new_year_salary, new_year_week }
 
 fn found(files: Files, period: Span = all_time) -> List<Text> {
   files.statement(period).notices.map(notice => {
@@ -116,4 +119,31 @@ test "a limit that could never give a warning in time is refused" {
     ("Visa,,midnight,90,180,80,everyone", `no standard row for the jurisdiction ""`),
   )
   expect refusal(() => { _ = Files { limits }.tour() }).ends_with(ending)
+}
+
+test "the export of notices has each breach, whatever the year" with scenarios {
+  files = Files {
+    ..new_year_week,
+    absences: "Ada,2027-01-05,2027-01-07,leave,Ottawa,CA-ON",
+    payslips: new_year_salary,
+    limits: """
+      Ontario stay,CA-ON,midnight,2,4,1,visitors
+      Boston work,US-MA,duty,3,30,3,everyone
+      """,
+  }
+
+  with_tour(files, () => {
+    result = run_command("tour --year 2026 --csv notices")
+    expect result.exit_code == 0
+    expect result.stdout == """
+      \u{feff}performer,limit,max_days,window_days,from,to,first_over,peak_days,peak_from,peak_to
+      Ada,Ontario stay,2,4,2026-12-31,2027-01-06,2027-01-02,3,2026-12-30,2027-01-02
+      Ada,Ontario stay,2,4,2027-01-07,2027-01-08,2027-01-07,3,2027-01-04,2027-01-07
+      Ada,Boston work,3,30,2026-12-30,2027-01-08,,3,2026-12-28,2026-12-30
+
+      """
+    expect result.stderr.contains(
+      "Ada: Near the limit from 2026-12-30: Boston work (3 days in any 30). Peak: 3 days in 2026-12-28 to 2026-12-30, 0 to spare. Still near it on 2027-01-08."
+    )
+  })
 }

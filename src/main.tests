@@ -1,8 +1,10 @@
-// These tests run the real main on a simulated machine.
+// Tests of the command line, which run the real main on a simulated machine. A test of one rule
+// goes with its subject, and can run main from there by `with_tour`.
 import server/scenarios { CommandResult, run_command, write_file }
 import ./fixtures { Files, rules_csv }
 import ./model_pages { expected_page, expected_remarks, is_modeled }
 import ./model_tables { Expected, rows_of }
+import ./weeks { new_year_salary, new_year_week }
 import ./worlds { Period, World, on }
 
 pub fn with_tour(files: Files, scene: fn()) {
@@ -46,6 +48,13 @@ test "options that make no sense exit with 2" with scenarios {
   with_tour(Files {}, () => {
     result = run_command("tour --csv days {options}")
     expect result.exit_code == 2 and result.stdout == "" and result.stderr.contains(message)
+  })
+}
+
+test "someone who isn't in the cast gets no statement" with scenarios {
+  with_tour(Files { ..new_year_week, payslips: new_year_salary }, () => {
+    expect run_command("tour --performer Cy")
+      == CommandResult { exit_code: 2, stderr: "tourdays: \"Cy\" isn't in the cast\n" }
   })
 }
 

@@ -114,3 +114,26 @@ test "my returns add up to my slips, even where the nearest dollars wouldn't" wi
       """)
   })
 }
+
+test "a tied dollar goes to the jurisdiction that is listed first" with scenarios {
+  files = Files {
+    ..new_year_week,
+    more_rules: "\nKırşehir,,,midnight,1,1\nKonya,,,midnight,1,1",
+    payslips: """
+      {new_year_salary}
+      Ada,2027-01-07,tax,2026-12-28,,10.40,,Kırşehir
+      Ada,2027-01-07,tax,2026-12-28,,10.40,,Konya
+      """,
+  }
+
+  with_tour(files, () => {
+    expect run_command("tour --csv returns") == printed("""
+      {returns_header}
+      Ada,CA-ON,600,0,0
+      Ada,Konya,0,0,11
+      Ada,Kırşehir,0,0,10
+      Ada,US-MA,600,0,0
+      Ada,US-NY,200,0,0
+      """)
+  })
+}
