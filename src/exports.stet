@@ -76,8 +76,8 @@ fn allowance_cells(allowance: Allowance) -> List<Text> {
 
 fn share_cells(share: Share) -> List<Text> {
   Share { payment, place, duty_days, amount } = share
-  slip: List<Text> = ["{payment.source.line}", "{payment.paid}", payment.work.kind().name]
-  slip + span_cells(payment.work.span()) + place_cells(place) + ["{duty_days}", "{amount}"]
+  slip: List<Text> = ["{payment.source.line}", "{payment.paid}", payment.item.kind().name]
+  slip + span_cells(payment.item.span()) + place_cells(place) + ["{duty_days}", "{amount}"]
 }
 
 fn notice_cells(notice: Notice) -> List<Text> {

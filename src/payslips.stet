@@ -13,43 +13,31 @@ import ./spans { Span }
 
 pub type PayKind = salary | fee | allowance | tax
 
-// What a payment was for: a period's work, or one extra performance.
-pub type Work = salary(period: Span) | fee(date: Date, place: Place)
-
-// Only `pay` is earnings. The others are an allowance that the company paid, and tax that it
-// withheld.
-pub type Item = pay(Work) | allowance(dates: Span) | tax(dates: Span, area: Area)
+// What a line is for.
+pub type Item =
+  | salary(dates: Span)
+  | fee(date: Date, venue: Place)  // one extra performance
+  | allowance(dates: Span)         // paid by the company
+  | tax(dates: Span, area: Area)   // withheld by the company
 
 pub data SlipLine { source: Source, paid: Date, item: Item, amount: Amount }
 
-// A line that is a salary or a fee.
-pub data Payment { source: Source, paid: Date, work: Work, amount: Amount }
+// Only these lines are earnings.
+pub fn SlipLine.is_pay(self) -> Bool { @item is :salary(_) | :fee(_, _) }
 
-pub fn SlipLine.payment(self) -> Payment? {
-  :pay(work) = @item else return none
-  Payment { source: @source, paid: @paid, work, amount: @amount }
-}
-
-pub fn payments(lines: [SlipLine]) -> List<Payment> { lines.filter_map(line => line.payment()) }
-
-pub fn Work.kind(self) -> PayKind {
+pub fn Item.kind(self) -> PayKind {
   match self {
     :salary(_) => :salary
     :fee(_, _) => :fee
-  }
-}
-
-pub fn Work.span(self) -> Span {
-  match self {
-    :salary(period) => period
-    :fee(date, _) => Span { first: date, last: date }
+    :allowance(_) => :allowance
+    :tax(_, _) => :tax
   }
 }
 
 pub fn Item.span(self) -> Span {
   match self {
-    :pay(work) => work.span()
-    :allowance(dates) | :tax(dates, _) => dates
+    :salary(dates) | :allowance(dates) | :tax(dates, _) => dates
+    :fee(date, _) => Span { first: date, last: date }
   }
 }
 
@@ -95,12 +83,12 @@ fn read_item(
   match cells.kind {
     :salary => {
       check_apportioned("a salary", row, edit rules)
-      :pay(:salary(span))
+      :salary(span)
     }
     :fee => {
       named = rules.optional_place(cells.city, cells.jurisdiction, source)
       if span.first != span.last { fail source.mistake("a fee is for a single date") }
-      :pay(:fee(span.first, named else venue(performer, itinerary, span.first, source)))
+      :fee(span.first, named else venue(performer, itinerary, span.first, source))
     }
     :allowance => {
       check_apportioned("an allowance", row, edit rules)

@@ -5,20 +5,20 @@ import ./model { Model }
 import ./weeks { new_year_salary, new_year_week }
 import ./worlds { Offset, World, on }
 
-fn work(payslips: Str) -> Work { payments(Files { payslips }.tour().slip_lines[0])[0].work }
+fn item(payslips: Str) -> Item { Files { payslips }.tour().slip_lines[0][0].item }
 
 fn problem(payslips: Str, absences: Str = "") -> Text {
   refusal(() => { _ = Files { payslips, absences }.tour() })
 }
 
 test "a fee is placed by the day it was earned, and not the day it was paid" {
-  expect work("Ann,2027-01-02,fee,2026-12-28,,90,,") == :fee(date("2026-12-28"), boston)
-  expect work("Ann,2027-01-02,fee,2026-12-29,,90,,") == :fee(date("2026-12-29"), boston)
+  expect item("Ann,2027-01-02,fee,2026-12-28,,90,,") == :fee(date("2026-12-28"), boston)
+  expect item("Ann,2027-01-02,fee,2026-12-29,,90,,") == :fee(date("2026-12-29"), boston)
 }
 
 test "a fee's own place beats the itinerary's" {
-  expect work("Ann,2027-01-02,fee,2026-12-30,,90,boston,ma") == :fee(date("2026-12-30"), boston)
-  expect work("Ann,2027-01-02,fee,2026-12-28,,90,London,UK") == :fee(date("2026-12-28"), london)
+  expect item("Ann,2027-01-02,fee,2026-12-30,,90,boston,ma") == :fee(date("2026-12-30"), boston)
+  expect item("Ann,2027-01-02,fee,2026-12-28,,90,London,UK") == :fee(date("2026-12-28"), london)
 }
 
 test "a fee's place is never guessed" {
@@ -35,7 +35,7 @@ test "a fee is placed by its own performer's day, or else refused" (world: World
     expected = Model(world, member)
     if expected.kind(at) is "show" | "rehearsal" | "rest" {
       town = expected.bed(at)
-      expect payments(files.tour().slip_lines[position]).map(payment => payment.work)
+      expect files.tour().slip_lines[position].map(line => line.item)
         == [:fee(on(at), Place { jurisdiction: town.region.name, city: town.city })]
     } else {
       expect refusal(() => { _ = files.tour() }).ends_with("classed as {expected.kind(at)}")

@@ -7,7 +7,7 @@ import ./coverage
 import ./days { Day }
 import ./limits { Limit }
 import ./money { Money }
-import ./payslips { Payment, SlipLine }
+import ./payslips { SlipLine }
 import ./places { Place }
 import ./rules { RatedCity }
 import ./settlements { Settlement }
@@ -74,7 +74,7 @@ pub spec fn tell_of_uncounted_fees(
   home: Place,
 ) -> Bool {
   every line in lines {
-    if line.item is :pay(:fee(date, venue)) and limits.is_limited(venue, all_limits, home) {
+    if line.item is :fee(date, venue) and limits.is_limited(venue, all_limits, home) {
       is_recorded_in(venue, date, record) or found.has(:fee_elsewhere(line.source, venue))
     }
   }
@@ -110,9 +110,9 @@ pub fn find(
   allowed = earned.filter(allowance => period.has(allowance.date))
   about_pay = check_pay(lines, record, tour.limits, performer.home, period)
   about_record = check_record(performer, record[0].date, tour)
-  about_period = payslips.payments(lines)
-      .filter(payment => period.has(payment.paid))
-      .filter_map(payment => check_listed(payment, performer, record, tour.itinerary.span))
+  about_period = lines
+      .filter(line => period.has(line.paid))
+      .filter_map(line => check_listed(line, performer, record, tour.itinerary.span))
     + check_rates(allowed, tour)
     + check_allowance_lines(lines, earned, period)
     + check_covered(allowed, lines)
@@ -134,8 +134,7 @@ fn check_pay(
   var queries = List<Query>()
   for at, line in lines {
     if (period.has(line.paid) or is_limited_fee(line, all_limits, home))
-        and line.payment() is some(payment)
-        and check_work(payment, record) is some(query) {
+        and check_work(line, record) is some(query) {
       queries.push(query)
     }
 
@@ -160,18 +159,18 @@ fn check_pay(
 
 // Limits are checked over the whole record, so such a fee matters whenever it was paid.
 fn is_limited_fee(line: SlipLine, all_limits: [Limit], home: Place) -> Bool {
-  line.item is :pay(:fee(_, venue))
-    and all_limits.any(limit => limit.binds(home) and limit.covers(venue))
+  line.item is :fee(_, venue) and all_limits.any(limit => limit.binds(home) and limit.covers(venue))
 }
 
-fn check_work(payment: Payment, record: [Day]) -> Query? {
-  match payment.work {
-    :salary(period) => if has_duty(record, period) { none } else { :no_duty_days(payment.source) }
+fn check_work(line: SlipLine, record: [Day]) -> Query? {
+  match line.item {
+    :salary(period) => if has_duty(record, period) { none } else { :no_duty_days(line.source) }
     :fee(date, venue) => {
       was_there =
         record.any(day => day.date == date and day.is_present(:any_part, place => place == venue))
-      if was_there { none } else { :fee_elsewhere(payment.source, venue) }
+      if was_there { none } else { :fee_elsewhere(line.source, venue) }
     }
+    :allowance(_) | :tax(_, _) => none
   }
 }
 
@@ -187,7 +186,7 @@ fn is_repeat(a: SlipLine, b: SlipLine) -> Bool {
 fn salaried_periods(lines: [SlipLine]) -> List<Span> {
   var kept = Map<Span, Money>()
   for line in lines {
-    if line.item is :pay(:salary(period)) { kept.get_or_insert(period, 0) += line.amount }
+    if line.item is :salary(period) { kept.get_or_insert(period, 0) += line.amount }
   }
 
   kept.retain((_, amount) => amount > 0)
@@ -226,12 +225,12 @@ fn idle_limits(tour: Tour, home: Place) -> List<Limit> {
 }
 
 // A salary is shared among the duty days that are listed, so any others' pay goes to those too.
-fn check_listed(payment: Payment, performer: Performer, record: [Day], listed: Span) -> Query? {
-  :salary(period) = payment.work else return none
+fn check_listed(line: SlipLine, performer: Performer, record: [Day], listed: Span) -> Query? {
+  :salary(period) = line.item else return none
   first = max(period.first, performer.joined else period.first)
   last = min(period.last, performer.left else period.last)
   count = count_dates(first, last) - count_dates(max(first, listed.first), min(last, listed.last))
-  if count > 0 and has_duty(record, period) { :unlisted_days(payment.source, count) } else { none }
+  if count > 0 and has_duty(record, period) { :unlisted_days(line.source, count) } else { none }
 }
 
 // There are none if `last` is before `first`.

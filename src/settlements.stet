@@ -222,7 +222,7 @@ fn place_line(line: SlipLine, earned: [Allowance], home: Place) -> List<Balance>
   }
 
   match line.item {
-    :pay(_) => []
+    :salary(_) | :fee(_, _) => []
     :allowance(dates) => coverage.share(line.amount, dates, earned, home).map(portion => Balance {
       area: portion.place.area(),
       amounts: Amounts { allowances_paid: portion.amount },

@@ -4,7 +4,7 @@ import ./cast { Performer }
 import ./days
 import ./earnings
 import ./limits { Notice }
-import ./payslips { Payment, SlipLine }
+import ./payslips { SlipLine }
 import ./queries { Query }
 import ./settlements { Settlement }
 import ./spans { Span }
@@ -14,7 +14,7 @@ import ./tour { Tour }
 pub data Statement {
   performer: Performer,
   period: Span,
-  payments: List<Payment>,
+  payments: List<SlipLine>,  // the salaries and fees that were paid in the period
   ledger: Ledger,
   cities: List<Line>,
   jurisdictions: List<Line>,
@@ -26,14 +26,14 @@ pub data Statement {
   queries: List<Query>,
 }
 
-spec fn received(payments: [Payment], period: Span) -> [Payment] {
-  payments.filter(payment => period.first <= payment.paid <= period.last)
+spec fn received(lines: [SlipLine], period: Span) -> [SlipLine] {
+  lines.filter(
+    line => line.item is :salary(_) | :fee(_, _) and period.first <= line.paid <= period.last
+  )
 }
 
 spec fn cents_received(lines: [SlipLine], period: Span) -> Int {
-  lines
-    .filter(line => line.item is :pay(_) and period.first <= line.paid <= period.last)
-    .sum(line => line.amount.units)
+  received(lines, period).sum(line => line.amount.units)
 }
 
 spec fn cents_earned(lines: [Line]) -> Int {
@@ -41,22 +41,6 @@ spec fn cents_earned(lines: [Line]) -> Int {
 }
 
 spec fn cents_allowed(lines: [Line]) -> Int { lines.sum(line => line.figures.allowances.units) }
-
-fn payments_in(period: Span, lines: [SlipLine]) -> List<Payment> {
-  claim result == received(payslips.payments(lines), period)
-  claim result.sum(payment => payment.amount.units) == cents_received(lines, period)
-
-  proof pay_is_all_received(lines, period)
-  payslips.payments(lines).filter(payment => period.has(payment.paid))
-}
-
-proof fn pay_is_all_received(lines: [SlipLine], period: Span) {
-  claim received(lines.filter_map(line => line.payment()), period)
-      .sum(payment => payment.amount.units)
-    == cents_received(lines, period)
-
-  if lines.size > 0 { pay_is_all_received(lines[..lines.size - 1], period) }
-}
 
 // `position` is the performer's place in the cast.
 pub fn prepare(tour: Tour, position: Size, period: Span) -> Statement {
@@ -95,7 +79,7 @@ pub fn prepare(tour: Tour, position: Size, period: Span) -> Statement {
   }
 
   // Each payment received in the period is divided in full among the places where it was earned.
-  claim result.payments == received(payslips.payments(tour.slip_lines[position]), period)
+  claim result.payments == received(tour.slip_lines[position], period)
   claim every payment in result.payments {
     earnings.adds_up(result.ledger.shares, payment, result.payments)
       and earnings.reaches_every_place(result.ledger.shares, payment, all_days)
@@ -147,7 +131,7 @@ pub fn prepare(tour: Tour, position: Size, period: Span) -> Statement {
   lines = tour.slip_lines[position]
   record = days.classify(performer, tour.itinerary)
   earned = allowances.earned(record, performer.home, tour.rules)
-  payments = payments_in(period, lines)
+  payments = lines.filter(line => line.is_pay() and period.has(line.paid))
   ledger = Ledger {
     days: record.filter(day => period.has(day.date)),
     allowances: earned.filter(allowance => period.has(allowance.date)),
@@ -164,7 +148,7 @@ pub fn prepare(tour: Tour, position: Size, period: Span) -> Statement {
     cities,
     jurisdictions: ledger.lines(:jurisdiction, tour.rules),
     settlement,
-    has_allowance_or_tax: lines.any(line => line.item is not :pay(_) and period.has(line.paid)),
+    has_allowance_or_tax: lines.any(line => not line.is_pay() and period.has(line.paid)),
     recorded: Span { first: record[0].date, last: record[record.size - 1].date },
     has_limits: tour.limits.any(limit => limit.binds(performer.home)),
     notices: limits.notices(tour.limits, record, performer.home),

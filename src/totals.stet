@@ -47,11 +47,11 @@ spec fn is_presence(day: Day, area: Area, rules: Rules) -> Bool {
 }
 
 spec fn salary_cents(shares: [Share]) -> Int {
-  shares.sum(share => if share.payment.work is :salary(_) { share.amount.units } else { 0 })
+  shares.sum(share => if share.payment.item is :salary(_) { share.amount.units } else { 0 })
 }
 
 spec fn fee_cents(shares: [Share]) -> Int {
-  shares.sum(share => if share.payment.work is :fee(_, _) { share.amount.units } else { 0 })
+  shares.sum(share => if share.payment.item is :fee(_, _) { share.amount.units } else { 0 })
 }
 
 // Whether each of a line's figures counts all of the ledger's items in its area, and no others.
@@ -92,10 +92,7 @@ pub fn Ledger.total(self) -> Figures {
 
   var salary: Money = 0, fees: Money = 0
   for share in @shares {
-    match share.payment.work {
-      :salary(_) => salary += share.amount
-      :fee(_, _) => fees += share.amount
-    }
+    if share.payment.item is :salary(_) { salary += share.amount } else { fees += share.amount }
   }
 
   Figures {
