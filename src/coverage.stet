@@ -111,30 +111,19 @@ pub fn uncovered(earned: [Allowance], lines: [SlipLine]) -> List<Allowance> {
   if not lines.any(line => line.item is :allowance(_)) { return [] }
 
   kept = covered_dates(lines)
-  earned.filter(day => amount_within(kept, day) < day.amount)
+  earned.filter(day => day.amount > 0 and not spans.any_has(kept, day.date))
 }
 
 fn amount_within(runs: [Span], day: Allowance) -> Money {
-  if runs.any(dates => dates.has(day.date)) { day.amount } else { 0 }
+  if spans.any_has(runs, day.date) { day.amount } else { 0 }
 }
 
-// The runs of dates that have some allowance left after their corrections.
 fn covered_dates(lines: [SlipLine]) -> List<Span> {
   claim every date: Date {
     is_covered(date, lines) == any dates in result { dates.first <= date <= dates.last }
   }
 
-  var kept = Map<Span, Money>()
-  for at, line in lines {
-    invariant every dates: Span {
-      (kept.get(dates)?.units else 0) == cents_kept(dates, lines[..at])
-    }
-
-    if line.item is :allowance(dates) { kept.get_or_insert(dates, 0) += line.amount }
-  }
-
-  kept.retain((_, amount) => amount > 0)
-  kept.keys()
+  payslips.kept_dates(:allowance, lines)
 }
 
 // Net of reversals, the periods so far have covered a day once or not at all. Any number of them

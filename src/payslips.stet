@@ -4,7 +4,7 @@ import time { Date }
 import ./cast { Cast, Performer }
 import ./days
 import ./itinerary { Itinerary }
-import ./money { Amount }
+import ./money { Amount, Money }
 import ./names
 import ./places { Area, Place }
 import ./rules { Rules }
@@ -39,6 +39,31 @@ pub fn Item.span(self) -> Span {
     :salary(dates) | :allowance(dates) | :tax(dates, _) => dates
     :fee(date, _) => Span { first: date, last: date }
   }
+}
+
+spec fn cents_for(kind: PayKind, dates: Span, lines: [SlipLine]) -> Int {
+  lines.sum(line => if line.item.kind() == kind and line.item.span() == dates {
+    line.amount.units
+  } else {
+    0
+  })
+}
+
+// The runs of dates whose lines of one kind add up to more than zero, after their corrections.
+pub fn kept_dates(kind: PayKind, lines: [SlipLine]) -> List<Span> {
+  claim every dates: Span { result.has(dates) == (cents_for(kind, dates, lines) > 0) }
+
+  var kept = Map<Span, Money>()
+  for at, line in lines {
+    invariant every dates: Span {
+      (kept.get(dates)?.units else 0) == cents_for(kind, dates, lines[..at])
+    }
+
+    if line.item.kind() == kind { kept.get_or_insert(line.item.span(), 0) += line.amount }
+  }
+
+  kept.retain((_, amount) => amount > 0)
+  kept.keys()
 }
 
 data PayRow is csv.Csv {

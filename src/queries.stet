@@ -144,11 +144,9 @@ fn check_pay(
     }
   }
 
-  salaried = salaried_periods(lines)
+  salaried = payslips.kept_dates(:salary, lines)
   unpaid = record.filter(
-    day => day.kind.is_duty
-      and period.has(day.date)
-      and not salaried.any(span => span.has(day.date))
+    day => day.kind.is_duty and period.has(day.date) and not spans.any_has(salaried, day.date)
   )
   if unpaid.first() is some(first) and unpaid.last() is some(last) {
     queries.push(:unpaid_duty(unpaid.size, Span { first: first.date, last: last.date }))
@@ -180,17 +178,6 @@ fn has_duty(record: [Day], period: Span) -> Bool {
 
 fn is_repeat(a: SlipLine, b: SlipLine) -> Bool {
   a.paid == b.paid and a.item == b.item and a.amount == b.amount
-}
-
-// The periods that have some salary left after their corrections.
-fn salaried_periods(lines: [SlipLine]) -> List<Span> {
-  var kept = Map<Span, Money>()
-  for line in lines {
-    if line.item is :salary(period) { kept.get_or_insert(period, 0) += line.amount }
-  }
-
-  kept.retain((_, amount) => amount > 0)
-  kept.keys()
 }
 
 // Limits are checked over the whole record, so these don't depend on the reported period.

@@ -328,10 +328,11 @@ pub proof fn periods_add_up(
         == cents_in(area, whole.places, column)
   }
 
-  prove every line in lines { (line.paid <= earlier.last) == (line.paid < later.first) }
   prove every day in earned {
     coverage.cents_covered_in(earlier, day, lines) + coverage.cents_covered_in(later, day, lines)
       == coverage.cents_covered_in(both, day, lines)
+  } by {
+    coverage.covering_adds_up(day, lines, earlier, later)
   }
 
   prove cents_in(area, first.places, :allowances_paid)

@@ -22,6 +22,8 @@ pub fn calendar_year(year: Year) -> Span {
 pub fn Span.has(self, date: Date) -> Bool { @first <= date <= @last }
 pub fn Span.overlaps(self, other: Span) -> Bool { @first <= other.last and other.first <= @last }
 
+pub fn any_has(runs: [Span], date: Date) -> Bool { runs.any(run => run.has(date)) }
+
 pub fn Span.dates(self) -> List<Date> {
   claim result.size > 0 and result[0] == @first and result[result.size - 1] == @last
   claim every i, date in result { date.day_number() == @first.day_number() + i }
