@@ -4,22 +4,23 @@ import ./allowances { Allowance }
 import ./money { Money }
 import ./payslips { SlipLine }
 import ./places { Place }
+import ./portions { Portion }
 import ./spans { Span }
 
-// The part of what was paid, or covered, that falls to one place.
-pub data Portion { place: Place, amount: Money }
+// What a period covers of one day's allowance.
+pub data Covered { place: Place, amount: Money }
 
 spec fn cents_earned(days: [Allowance]) -> Int { days.sum(allowance => allowance.amount.units) }
 
 // Whether each place that's due an allowance has one portion, less than a cent from its exact
 // fraction.
-spec fn are_fair(portions: [Portion], paid: Money, due: [Allowance]) -> Bool {
+spec fn are_fair(shared: [Portion], paid: Money, due: [Allowance]) -> Bool {
   whole = cents_earned(due)
-  portions.all_distinct(portion => portion.place)
+  shared.all_distinct(portion => portion.place)
     and (every allowance in due {
-      any portion in portions { portion.place == allowance.place }
+      any portion in shared { portion.place == allowance.place }
     })
-    and (every portion in portions {
+    and (every portion in shared {
       here = cents_earned(due.filter(allowance => allowance.place == portion.place))
       (portion.amount.units * whole - paid.units * here).abs() < whole
     })
@@ -60,38 +61,17 @@ pub fn share(amount: Money, dates: Span, earned: [Allowance], home: Place) -> Li
   claim if cents_earned(days) > 0 {
     are_fair(result, amount, days)
   } else {
-    result == [Portion { place: home, amount }]
+    result == [Portion { place: home, weight: 0, amount }]
   }
 
   due = earned.filter(allowance => dates.has(allowance.date))
-  if earns_anything(dates, due) { split(amount, due) } else { [Portion { place: home, amount }] }
-}
-
-fn split(amount: Money, due: [Allowance]) -> List<Portion> {
-  claim result.sum(portion => portion.amount.units) == amount.units
-  claim are_fair(result, amount, due)
-
-  by_place = due.group_by(allowance => allowance.place)
-  stays = by_place.entry_list()
-  weights = stays.map(stay => stay.value.sum(allowance => allowance.amount.units))
-  proof sum_by_groups(
-    due,
-    allowance => allowance.place,
-    by_place,
-    allowance => allowance.amount.units,
-  )
-  prove weights.sum() == cents_earned(due)
-  prove every i, stay in stays {
-    weights[i] == cents_earned(due.filter(allowance => allowance.place == stay.key))
-  }
-
-  amounts = amount.split_by_weights(weights) else panic("something was earned")
-  List.filled_by(stays.size, i => Portion { place: stays[i].key, amount: amounts[i] })
+  if not earns_anything(dates, due) { return [Portion { place: home, weight: 0, amount }] }
+  portions.split(amount, due, allowance => allowance.place, allowance => allowance.amount.units)
 }
 
 // What the lines paid in `period` cover of each allowance, whenever it was earned. That's negative
 // if they take back what had covered it.
-pub fn covered(earned: [Allowance], lines: [SlipLine], period: Span) -> List<Portion> {
+pub fn covered(earned: [Allowance], lines: [SlipLine], period: Span) -> List<Covered> {
   claim result.size == earned.size
   claim every i, day in earned {
     result[i].place == day.place and result[i].amount.units == cents_covered_in(period, day, lines)
@@ -99,7 +79,7 @@ pub fn covered(earned: [Allowance], lines: [SlipLine], period: Span) -> List<Por
 
   before = covered_dates(lines.filter(line => line.paid < period.first))
   after = covered_dates(lines.filter(line => line.paid <= period.last))
-  earned.map(day => Portion {
+  earned.map(day => Covered {
     place: day.place,
     amount: amount_within(after, day) - amount_within(before, day),
   })

@@ -3,6 +3,7 @@ import ./days { Day }
 import ./money { Money }
 import ./payslips { SlipLine }
 import ./places { Place }
+import ./portions
 import ./spans { Span }
 
 // The part of a payment that was earned in one place, and the duty days that it stands for.
@@ -128,19 +129,10 @@ fn split(payment: SlipLine, duty: [Day]) -> List<Share> {
     any day in duty { day.night == share.place }
   }
 
-  by_place = duty.group_by(day => day.night)
-  stays = by_place.entry_list()
-  weights = stays.map(stay => Int(stay.value.size))
-  proof sum_by_groups(duty, day => day.night, by_place, _ => 1)
-  prove weights.sum() == duty.size
-  prove every i, stay in stays { weights[i] == duty.count(day => day.night == stay.key) }
-
-  salary: Money = payment.amount
-  amounts = salary.split_by_weights(weights) else panic("each place has a duty day")
-  List.filled_by(stays.size, i => Share {
+  portions.split(payment.amount, duty, day => day.night, _ => 1).map(portion => Share {
     payment,
-    place: stays[i].key,
-    duty_days: weights[i],
-    amount: amounts[i],
+    place: portion.place,
+    duty_days: portion.weight,
+    amount: portion.amount,
   })
 }

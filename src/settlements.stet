@@ -1,6 +1,6 @@
 // Sets the allowances that were paid and the tax that was withheld beside earnings, by place.
 import ./allowances { Allowance }
-import ./coverage { Portion }
+import ./coverage { Covered }
 import ./money { Money }
 import ./payslips { SlipLine }
 import ./places { Area, Place }
@@ -169,7 +169,7 @@ fn earnings_entries(cities: [Line]) -> List<Balance> {
   })
 }
 
-fn covered_entries(days: [Portion]) -> List<Balance> {
+fn covered_entries(days: [Covered]) -> List<Balance> {
   claim every column: Column {
     cents_of(result, column)
       == if column == :covered { days.sum(day => day.amount.units) } else { 0 }
