@@ -33,6 +33,9 @@ pub type Query =
   | tax_without_earnings(jurisdiction: Text, withheld: Money)
   | misdated(Source, paid: Date, from: Date)
 
+// A performer's slip lines, days and earned allowances: either all of them, or one period's.
+pub data Facts { lines: [SlipLine], days: [Day], allowances: [Allowance] }
+
 // Whether each limit that misses a day at home is pointed out, with the record's first date.
 pub spec fn tell_of_undercounts(
   found: [Query],
@@ -89,40 +92,63 @@ pub spec fn tell_of_misdated_lines(found: [Query], lines: [SlipLine]) -> Bool {
   }
 }
 
-// `position` is the performer's place in the cast, `record` and `earned` are all of their days and
-// allowances, and `settlement` is for `period`.
+// `position` is the performer's place in the cast, and `whole` is all that they have. `reported`
+// and `settlement` are for `period`.
 pub fn find(
   tour: Tour,
   position: Size,
-  record: [Day],
-  earned: [Allowance],
+  whole: Facts,
+  reported: Facts,
   settlement: Settlement,
   period: Span,
 ) -> List<Query> {
   spec home = tour.cast.performers[position].home
-  claim tell_of_undercounts(result, tour.limits, tour.cast.performers[position], record[0].date)
+  claim tell_of_undercounts(result, tour.limits, tour.cast.performers[position], whole.days[0].date)
   claim tell_of_idle_limits(result, tour, home)
-  claim tell_of_uncounted_fees(result, tour.slip_lines[position], record, tour.limits, home)
-  claim tell_of_misdated_lines(result, tour.slip_lines[position])
+  claim tell_of_uncounted_fees(result, whole.lines, whole.days, tour.limits, home)
+  claim tell_of_misdated_lines(result, whole.lines)
 
+  // The checks are printed in this order. Each looks through its first argument, so it follows the
+  // period if that comes from `reported` or `settlement`. Any later argument from `whole` is there
+  // because a slip may be for days in another period.
   performer = tour.cast.performers[position]
-  lines = tour.slip_lines[position]
-  allowed = earned.filter(allowance => period.has(allowance.date))
-  about_pay = check_pay(lines, record, tour.limits, performer.home, period)
-  about_record = check_record(performer, record[0].date, tour)
-  about_period = lines
-      .filter(line => period.has(line.paid))
-      .filter_map(line => check_listed(line, performer, record, tour.itinerary.span))
-    + check_rates(allowed, tour)
-    + check_allowance_lines(lines, earned, period)
-    + check_covered(allowed, lines)
-    + check_taxes(settlement, performer.home, tour)
-  about_pay + about_record + about_period + check_dates(lines)
+  line_by_line = salaries_without_duty(reported.lines, whole.days)
+    + fees_elsewhere(whole.lines, whole.days, tour.limits, performer.home, period)
+    + repeated_lines(reported.lines)
+  in_file_order(line_by_line)
+    + unpaid_duty(reported.days, whole.lines)
+    + undercounted_limits(tour.limits, performer, whole.days[0].date)
+    + idle_limits(tour, performer.home)
+    + early_joining(performer, tour.itinerary.span)
+    + salaries_with_unlisted_days(reported.lines, whole.days, performer, tour.itinerary.span)
+    + unused_rates(reported.allowances, tour)
+    + unearned_allowance_lines(reported.lines, whole.allowances)
+    + uncovered_days(reported.allowances, whole.lines)
+    + taxes_without_earnings(settlement, performer.home, tour)
+    + misdated_lines(whole.lines)
 }
 
-// `lines` and `record` are all that the performer has, since a slip that's paid after `period`
-// may cover days inside it.
-fn check_pay(
+// The sort is stable, so one line's queries keep their order.
+fn in_file_order(queries: [Query]) -> List<Query> {
+  queries.sorted_by(query => match query {
+    :no_duty_days(source) | :fee_elsewhere(source, _) | :repeated(source, _) => source.line
+    else => panic("only these three kinds are sorted together")
+  })
+}
+
+fn salaries_without_duty(lines: [SlipLine], record: [Day]) -> List<Query> {
+  lines
+    .filter(line => line.item is :salary(dates) and not has_duty(record, dates))
+    .map(line => Query.no_duty_days(line.source))
+}
+
+fn has_duty(record: [Day], dates: Span) -> Bool {
+  record.any(day => day.kind.is_duty and dates.has(day.date))
+}
+
+// This check only partly follows the period. Limits are checked over the whole record, so a fee
+// that was earned under one is checked whenever it was paid.
+fn fees_elsewhere(
   lines: [SlipLine],
   record: [Day],
   all_limits: [Limit],
@@ -132,77 +158,67 @@ fn check_pay(
   claim tell_of_uncounted_fees(result, lines, record, all_limits, home)
 
   var queries = List<Query>()
-  for at, line in lines {
-    if (period.has(line.paid) or is_limited_fee(line, all_limits, home))
-        and check_work(line, record) is some(query) {
-      queries.push(query)
+  for line in lines {
+    :fee(date, venue) = line.item else continue
+    is_checked =
+      period.has(line.paid) or all_limits.any(limit => limit.binds(home) and limit.covers(venue))
+    if is_checked and not was_in(venue, date, record) {
+      queries.push(:fee_elsewhere(line.source, venue))
     }
-
-    if not period.has(line.paid) { continue }
-    if lines[..at].first_where(earlier => is_repeat(line, earlier)) is some(first) {
-      queries.push(:repeated(line.source, first.source))
-    }
-  }
-
-  salaried = payslips.kept_dates(:salary, lines)
-  unpaid = record.filter(
-    day => day.kind.is_duty and period.has(day.date) and not spans.any_has(salaried, day.date)
-  )
-  if unpaid.first() is some(first) and unpaid.last() is some(last) {
-    queries.push(:unpaid_duty(unpaid.size, Span { first: first.date, last: last.date }))
   }
 
   queries
 }
 
-// Limits are checked over the whole record, so such a fee matters whenever it was paid.
-fn is_limited_fee(line: SlipLine, all_limits: [Limit], home: Place) -> Bool {
-  line.item is :fee(_, venue) and all_limits.any(limit => limit.binds(home) and limit.covers(venue))
+fn was_in(venue: Place, date: Date, record: [Day]) -> Bool {
+  record.any(day => day.date == date and day.is_present(:any_part, place => place == venue))
 }
 
-fn check_work(line: SlipLine, record: [Day]) -> Query? {
-  match line.item {
-    :salary(period) => if has_duty(record, period) { none } else { :no_duty_days(line.source) }
-    :fee(date, venue) => {
-      was_there =
-        record.any(day => day.date == date and day.is_present(:any_part, place => place == venue))
-      if was_there { none } else { :fee_elsewhere(line.source, venue) }
+// A line is paid on the same date as the one that it repeats, so any period has both or neither.
+fn repeated_lines(lines: [SlipLine]) -> List<Query> {
+  var queries = List<Query>()
+  for at, line in lines {
+    if lines[..at].first_where(earlier => is_repeat(line, earlier)) is some(first) {
+      queries.push(:repeated(line.source, first.source))
     }
-    :allowance(_) | :tax(_, _) => none
   }
-}
 
-fn has_duty(record: [Day], period: Span) -> Bool {
-  record.any(day => day.kind.is_duty and period.has(day.date))
+  queries
 }
 
 fn is_repeat(a: SlipLine, b: SlipLine) -> Bool {
   a.paid == b.paid and a.item == b.item and a.amount == b.amount
 }
 
-// Limits are checked over the whole record, so these don't depend on the reported period.
-fn check_record(performer: Performer, recorded_from: Date, tour: Tour) -> List<Query> {
-  claim tell_of_undercounts(result, tour.limits, performer, recorded_from)
-  claim tell_of_idle_limits(result, tour, performer.home)
+fn unpaid_duty(days: [Day], lines: [SlipLine]) -> List<Query> {
+  salaried = payslips.kept_dates(:salary, lines)
+  unpaid = days.filter(day => day.kind.is_duty and not spans.any_has(salaried, day.date))
+  if unpaid.is_empty() { return [] }
 
-  var queries = List<Query>()
-  for limit in tour.limits {
-    if limit.is_undercounted(performer, recorded_from) {
-      queries.push(:undercounted(limit, recorded_from))
-    }
-  }
-
-  idle = idle_limits(tour, performer.home)
-  if not idle.is_empty() { queries.push(:idle_limits(idle)) }
-
-  if performer.joined is some(joined) and joined < tour.itinerary.span.first {
-    queries.push(:joined_early(joined, tour.itinerary.span.first))
-  }
-
-  queries
+  between = Span { first: unpaid[0].date, last: unpaid[unpaid.size - 1].date }
+  [:unpaid_duty(unpaid.size, between)]
 }
 
-fn idle_limits(tour: Tour, home: Place) -> List<Limit> {
+fn undercounted_limits(
+  all_limits: [Limit],
+  performer: Performer,
+  recorded_from: Date,
+) -> List<Query> {
+  claim tell_of_undercounts(result, all_limits, performer, recorded_from)
+
+  all_limits
+    .filter(limit => limit.is_undercounted(performer, recorded_from))
+    .map(limit => Query.undercounted(limit, recorded_from))
+}
+
+fn idle_limits(tour: Tour, home: Place) -> List<Query> {
+  claim tell_of_idle_limits(result, tour, home)
+
+  idle = limits_where_nobody_is(tour, home)
+  if idle.is_empty() { [] } else { [:idle_limits(idle)] }
+}
+
+fn limits_where_nobody_is(tour: Tour, home: Place) -> List<Limit> {
   claim result == tour.limits.filter(limit => limits.applies(limit, home) and is_idle(limit, tour))
 
   visited = tour.visited_jurisdictions()
@@ -211,39 +227,50 @@ fn idle_limits(tour: Tour, home: Place) -> List<Limit> {
   )
 }
 
+fn early_joining(performer: Performer, listed: Span) -> List<Query> {
+  joined = performer.joined else return []
+  if joined < listed.first { [:joined_early(joined, listed.first)] } else { [] }
+}
+
 // A salary is shared among the duty days that are listed, so any others' pay goes to those too.
-fn check_listed(line: SlipLine, performer: Performer, record: [Day], listed: Span) -> Query? {
-  :salary(period) = line.item else return none
-  first = max(period.first, performer.joined else period.first)
-  last = min(period.last, performer.left else period.last)
-  count = count_dates(first, last) - count_dates(max(first, listed.first), min(last, listed.last))
-  if count > 0 and has_duty(record, period) { :unlisted_days(line.source, count) } else { none }
+fn salaries_with_unlisted_days(
+  lines: [SlipLine],
+  record: [Day],
+  performer: Performer,
+  listed: Span,
+) -> List<Query> {
+  var queries = List<Query>()
+  for line in lines {
+    :salary(dates) = line.item else continue
+    first = max(dates.first, performer.joined else dates.first)
+    last = min(dates.last, performer.left else dates.last)
+    count = count_dates(first, last) - count_dates(max(first, listed.first), min(last, listed.last))
+    if count > 0 and has_duty(record, dates) { queries.push(:unlisted_days(line.source, count)) }
+  }
+
+  queries
 }
 
 // There are none if `last` is before `first`.
 fn count_dates(first: Date, last: Date) -> Int { max(time.days_between(first, last) + 1, 0) }
 
 // Rates for a city that the tour never visits may have been meant for one that has none.
-fn check_rates(allowed: [Allowance], tour: Tour) -> List<Query> {
-  paid_in = Set.of(allowed.map(allowance => allowance.place))
+fn unused_rates(earned: [Allowance], tour: Tour) -> List<Query> {
+  paid_in = Set.of(earned.map(allowance => allowance.place))
   unrated = paid_in.filter(place => not tour.rules.has_city_rates(place))
   tour.rules.rated_cities_except(tour.itinerary.places())
     .filter(rated => unrated.any(place => place.jurisdiction == rated.jurisdiction))
     .map(rated => Query.unused_rates(rated))
 }
 
-fn check_allowance_lines(lines: [SlipLine], earned: [Allowance], period: Span) -> List<Query> {
+fn unearned_allowance_lines(lines: [SlipLine], earned: [Allowance]) -> List<Query> {
   lines
-    .filter(
-      line => period.has(line.paid)
-        and line.item is :allowance(dates)
-        and not coverage.earns_anything(dates, earned)
-    )
+    .filter(line => line.item is :allowance(dates) and not coverage.earns_anything(dates, earned))
     .map(line => Query.no_allowance(line.source))
 }
 
-fn check_covered(allowed: [Allowance], lines: [SlipLine]) -> List<Query> {
-  missed = coverage.uncovered(allowed, lines)
+fn uncovered_days(earned: [Allowance], lines: [SlipLine]) -> List<Query> {
+  missed = coverage.uncovered(earned, lines)
   if missed.is_empty() { return [] }
 
   between = Span { first: missed[0].date, last: missed[missed.size - 1].date }
@@ -252,7 +279,7 @@ fn check_covered(allowed: [Allowance], lines: [SlipLine]) -> List<Query> {
 
 // A national tax is for no jurisdiction on the itinerary, and a home may tax what's earned
 // elsewhere.
-fn check_taxes(settlement: Settlement, home: Place, tour: Tour) -> List<Query> {
+fn taxes_without_earnings(settlement: Settlement, home: Place, tour: Tour) -> List<Query> {
   var queries = List<Query>()
   for region in settlement.jurisdictions {
     (name, amounts) = (region.area.jurisdiction, region.amounts)
@@ -265,8 +292,8 @@ fn check_taxes(settlement: Settlement, home: Place, tour: Tour) -> List<Query> {
   queries
 }
 
-// A wrong year can move a line out of the reported period, so these don't depend on it.
-fn check_dates(lines: [SlipLine]) -> List<Query> {
+// A wrong year can move a line out of the reported period, so this check doesn't follow it.
+fn misdated_lines(lines: [SlipLine]) -> List<Query> {
   claim tell_of_misdated_lines(result, lines)
 
   var queries = List<Query>()

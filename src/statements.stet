@@ -5,7 +5,7 @@ import ./days
 import ./earnings
 import ./limits { Notice }
 import ./payslips { SlipLine }
-import ./queries { Query }
+import ./queries { Facts, Query }
 import ./settlements { Settlement }
 import ./spans { Span }
 import ./totals { Ledger, Line }
@@ -131,7 +131,8 @@ pub fn prepare(tour: Tour, position: Size, period: Span) -> Statement {
   lines = tour.slip_lines[position]
   record = days.classify(performer, tour.itinerary)
   earned = allowances.earned(record, performer.home, tour.rules)
-  payments = lines.filter(line => line.is_pay() and period.has(line.paid))
+  paid_lines = lines.filter(line => period.has(line.paid))
+  payments = paid_lines.filter(line => line.is_pay())
   ledger = Ledger {
     days: record.filter(day => period.has(day.date)),
     allowances: earned.filter(allowance => period.has(allowance.date)),
@@ -140,6 +141,9 @@ pub fn prepare(tour: Tour, position: Size, period: Span) -> Statement {
 
   cities = ledger.lines(:city, tour.rules)
   settlement = settlements.settle(cities, lines, earned, performer.home, period)
+  whole = Facts { lines, days: record, allowances: earned }
+  reported = Facts { lines: paid_lines, days: ledger.days, allowances: ledger.allowances }
+  found = queries.find(tour, position, whole, reported, settlement, period)
   Statement {
     performer,
     period,
@@ -148,10 +152,10 @@ pub fn prepare(tour: Tour, position: Size, period: Span) -> Statement {
     cities,
     jurisdictions: ledger.lines(:jurisdiction, tour.rules),
     settlement,
-    has_allowance_or_tax: lines.any(line => not line.is_pay() and period.has(line.paid)),
+    has_allowance_or_tax: paid_lines.any(line => not line.is_pay()),
     recorded: Span { first: record[0].date, last: record[record.size - 1].date },
     has_limits: tour.limits.any(limit => limit.binds(performer.home)),
     notices: limits.notices(tour.limits, record, performer.home),
-    queries: queries.find(tour, position, record, earned, settlement, period),
+    queries: found,
   }
 }
