@@ -9,7 +9,7 @@ import ./returns { Return }
 import ./settlements { Amounts, Balance }
 import ./spans { Span }
 import ./statements { Statement }
-import ./totals { Figures, Line }
+import ./totals { Figures, TotalsRow }
 
 pub type Table = jurisdictions | cities | days | allowances | pay | notices | settlement | returns
 
@@ -42,8 +42,8 @@ fn headings(table: Table) -> Text {
 
 fn rows(table: Table, statement: Statement) -> List<List<Text>> {
   match table {
-    :jurisdictions => statement.jurisdictions.map(line => line_cells(line))
-    :cities => statement.cities.map(line => line_cells(line))
+    :jurisdictions => statement.jurisdictions.map(row => totals_cells(row))
+    :cities => statement.cities.map(row => totals_cells(row))
     :days => statement.ledger.days.map(day => day_cells(day))
     :allowances => statement.ledger.allowances.map(allowance => allowance_cells(allowance))
     :pay => statement.ledger.shares.map(share => share_cells(share))
@@ -56,12 +56,12 @@ fn rows(table: Table, statement: Statement) -> List<List<Text>> {
 fn span_cells(span: Span) -> List<Text> { ["{span.first}", "{span.last}"] }
 fn place_cells(place: Place) -> List<Text> { [place.city, place.jurisdiction] }
 
-fn line_cells(line: Line) -> List<Text> {
-  var cells: List<Text> = [line.area.jurisdiction, "{line.days_present}"]
-  if line.area.city is some(city) { cells.insert(0, city) }
+fn totals_cells(row: TotalsRow) -> List<Text> {
+  var cells: List<Text> = [row.area.jurisdiction, "{row.days_present}"]
+  if row.area.city is some(city) { cells.insert(0, city) }
 
-  Figures { duty_days, salary, fees, allowance_days, allowances } = line.figures
-  earnings = line.figures.earnings()
+  Figures { duty_days, salary, fees, allowance_days, allowances } = row.figures
+  earnings = row.figures.earnings()
   cells + ["{duty_days}", "{salary}", "{fees}", "{earnings}", "{allowance_days}", "{allowances}"]
 }
 

@@ -71,9 +71,9 @@ fn accented(text: Str, edit rng: random.Rng) -> Text {
 
 fn outcome(input: Tour, position: Size) -> (List<(Int, Figures)>, List<Int>) {
   statement = statements.prepare(input, position, all_time)
-  lines = statement.cities + statement.jurisdictions
+  rows = statement.cities + statement.jurisdictions
   (
-    lines.map(line => (line.days_present, line.figures)),
+    rows.map(row => (row.days_present, row.figures)),
     statement.notices.map(notice => notice.peak_days),
   )
 }
@@ -95,11 +95,11 @@ test "a city's accents change no figure, in whichever files they're typed" (
   var rng = random.new(seed)
   input = tour.read(name => accented(files[name], edit rng))
   for position in 0..world.cast.size {
-    (lines, peaks) = outcome(input, position)
-    (plain_lines, plain_peaks) = outcome(world.files().tour(), position)
+    (rows, peaks) = outcome(input, position)
+    (plain_rows, plain_peaks) = outcome(world.files().tour(), position)
 
     // An accent may move a city in the alphabet.
-    expect lines.map(line => "{line}").sorted() == plain_lines.map(line => "{line}").sorted()
+    expect rows.map(row => "{row}").sorted() == plain_rows.map(row => "{row}").sorted()
     expect peaks == plain_peaks
   }
 }

@@ -71,9 +71,9 @@ fn places_table(statement: Statement) -> Text {
   ]
   for region in statement.jurisdictions {
     rows.push(row(region.area.jurisdiction, region.days_present, region.figures))
-    for line in statement.cities {
-      if line.area.jurisdiction == region.area.jurisdiction and line.area.city is some(city) {
-        rows.push(row("  {city}", line.days_present, line.figures))
+    for place in statement.cities {
+      if place.area.jurisdiction == region.area.jurisdiction and place.area.city is some(city) {
+        rows.push(row("  {city}", place.days_present, place.figures))
       }
     }
   }

@@ -5,7 +5,7 @@ import ./money { Money }
 import ./payslips { SlipLine }
 import ./places { Area, Place }
 import ./spans { Span }
-import ./totals { Line }
+import ./totals { TotalsRow }
 
 pub data Amounts {
   earnings: Money = 0,
@@ -114,7 +114,7 @@ pub spec fn is_placed(
 
 // `cities` has the period's earnings. `lines` and `earned` are all that the performer has.
 pub fn settle(
-  cities: [Line],
+  cities: [TotalsRow],
   lines: [SlipLine],
   earned: [Allowance],
   home: Place,
@@ -123,7 +123,7 @@ pub fn settle(
   claim adds_up(result, lines, earned, period)
   claim is_placed(result, lines, earned, home, period)
   claim result.total.earnings.units
-    == cities.sum(line => line.figures.salary.units + line.figures.fees.units)
+    == cities.sum(row => row.figures.salary.units + row.figures.fees.units)
 
   earnings = earnings_entries(cities)
   days = coverage.covered(earned, lines, period)
@@ -149,11 +149,11 @@ pub fn settle(
   summarize(earnings + covered + paid)
 }
 
-fn earnings_entries(cities: [Line]) -> List<Balance> {
+fn earnings_entries(cities: [TotalsRow]) -> List<Balance> {
   claim every column: Column {
     cents_of(result, column)
       == if column == :earnings {
-        cities.sum(line => line.figures.salary.units + line.figures.fees.units)
+        cities.sum(row => row.figures.salary.units + row.figures.fees.units)
       } else {
         0
       }

@@ -8,7 +8,7 @@ import ./payslips { SlipLine }
 import ./queries { Facts, Query }
 import ./settlements { Settlement }
 import ./spans { Span }
-import ./totals { Ledger, Line }
+import ./totals { Ledger, TotalsRow }
 import ./tour { Tour }
 
 pub data Statement {
@@ -16,8 +16,8 @@ pub data Statement {
   period: Span,
   payments: List<SlipLine>,  // the salaries and fees that were paid in the period
   ledger: Ledger,
-  cities: List<Line>,
-  jurisdictions: List<Line>,
+  cities: List<TotalsRow>,
+  jurisdictions: List<TotalsRow>,
   settlement: Settlement,
   has_allowance_or_tax: Bool,  // whether any such line was paid in the period
   recorded: Span,              // the dates on which limits were checked, whatever the period
@@ -36,11 +36,11 @@ spec fn cents_received(lines: [SlipLine], period: Span) -> Int {
   received(lines, period).sum(line => line.amount.units)
 }
 
-spec fn cents_earned(lines: [Line]) -> Int {
-  lines.sum(line => line.figures.salary.units + line.figures.fees.units)
+spec fn cents_earned(rows: [TotalsRow]) -> Int {
+  rows.sum(row => row.figures.salary.units + row.figures.fees.units)
 }
 
-spec fn cents_allowed(lines: [Line]) -> Int { lines.sum(line => line.figures.allowances.units) }
+spec fn cents_allowed(rows: [TotalsRow]) -> Int { rows.sum(row => row.figures.allowances.units) }
 
 // `position` is the performer's place in the cast.
 pub fn prepare(tour: Tour, position: Size, period: Span) -> Statement {
@@ -53,7 +53,7 @@ pub fn prepare(tour: Tour, position: Size, period: Span) -> Statement {
   claim cents_allowed(result.cities) == result.ledger.allowances.sum(paid => paid.amount.units)
   claim cents_allowed(result.jurisdictions) == cents_allowed(result.cities)
 
-  // Each place's line has just what happened there.
+  // Each place's row has just what happened there.
   claim totals.are_totals_of(result.cities, result.ledger, :city, tour.rules)
   claim totals.are_totals_of(result.jurisdictions, result.ledger, :jurisdiction, tour.rules)
 
@@ -139,7 +139,7 @@ pub fn prepare(tour: Tour, position: Size, period: Span) -> Statement {
     shares: earnings.apportion_all(payments, record, performer.home),
   }
 
-  cities = ledger.lines(:city, tour.rules)
+  cities = ledger.rows(:city, tour.rules)
   settlement = settlements.settle(cities, lines, earned, performer.home, period)
   whole = Facts { lines, days: record, allowances: earned }
   reported = Facts { lines: paid_lines, days: ledger.days, allowances: ledger.allowances }
@@ -150,7 +150,7 @@ pub fn prepare(tour: Tour, position: Size, period: Span) -> Statement {
     payments,
     ledger,
     cities,
-    jurisdictions: ledger.lines(:jurisdiction, tour.rules),
+    jurisdictions: ledger.rows(:jurisdiction, tour.rules),
     settlement,
     has_allowance_or_tax: paid_lines.any(line => not line.is_pay()),
     recorded: Span { first: record[0].date, last: record[record.size - 1].date },

@@ -13,14 +13,12 @@ test "totals by place match the model" (world: World, period: Period) {
     (model, offsets, slips) = (expected.model, expected.days(), expected.slips())
     expect statement.ledger.days.size == offsets.size
 
-    for lines in [statement.cities, statement.jurisdictions] {
-      expect lines.sum(line => line.figures.earnings()).units == slips.sum(slip => Int(slip.cents))
-      expect lines.sum(line => line.figures.duty_days) == offsets.count(at => model.works(at))
-      expect lines.sum(line => line.figures.allowances).units
+    for rows in [statement.cities, statement.jurisdictions] {
+      expect rows.sum(row => row.figures.earnings()).units == slips.sum(slip => Int(slip.cents))
+      expect rows.sum(row => row.figures.duty_days) == offsets.count(at => model.works(at))
+      expect rows.sum(row => row.figures.allowances).units
         == offsets.sum(at => model.allowance(at)?.cents else 0)
-      for line in lines {
-        expect expected.totals(towns_in(line.area)) == cells_of(line)
-      }
+      for row in rows { expect expected.totals(towns_in(row.area)) == cells_of(row) }
     }
   }
 }
@@ -31,10 +29,10 @@ fn towns_in(area: Area) -> List<Town> {
   )
 }
 
-fn cells_of(line: Line) -> Text {
-  Figures { duty_days, salary, fees, allowance_days, allowances } = line.figures
-  earnings = line.figures.earnings()
-  "{line.days_present},{duty_days},{salary},{fees},{earnings},{allowance_days},{allowances}"
+fn cells_of(row: TotalsRow) -> Text {
+  Figures { duty_days, salary, fees, allowance_days, allowances } = row.figures
+  earnings = row.figures.earnings()
+  "{row.days_present},{duty_days},{salary},{fees},{earnings},{allowance_days},{allowances}"
 }
 
 test "notices match a count of every window" (world: World, period: Period) {

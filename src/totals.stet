@@ -27,7 +27,7 @@ pub data Figures {
 pub fn Figures.earnings(self) -> Money { @salary + @fees }
 
 // Days of presence don't add up across places, as a travel day may be in two or in none.
-pub data Line { area: Area, days_present: Int, figures: Figures }
+pub data TotalsRow { area: Area, days_present: Int, figures: Figures }
 
 spec fn is_in(place: Place, area: Area) -> Bool {
   place.jurisdiction == area.jurisdiction and (area.city is none or area.city == place.city)
@@ -54,9 +54,9 @@ spec fn fee_cents(shares: [Share]) -> Int {
   shares.sum(share => if share.payment.item is :fee(_, _) { share.amount.units } else { 0 })
 }
 
-// Whether each of a line's figures counts all of the ledger's items in its area, and no others.
-spec fn is_line_of(line: Line, ledger: Ledger, rules: Rules) -> Bool {
-  Line { area, days_present, figures } = line
+// Whether each of a row's figures counts all of the ledger's items in its area, and no others.
+spec fn is_row_of(row: TotalsRow, ledger: Ledger, rules: Rules) -> Bool {
+  TotalsRow { area, days_present, figures } = row
   nights = ledger.days.filter(day => is_in(day.night, area))
   shares = ledger.shares.filter(share => is_in(share.place, area))
   allowances = ledger.allowances.filter(paid => is_in(paid.place, area))
@@ -68,19 +68,19 @@ spec fn is_line_of(line: Line, ledger: Ledger, rules: Rules) -> Bool {
     and figures.allowances.units == allowances.sum(paid => paid.amount.units)
 }
 
-spec fn has_line(lines: [Line], place: Place) -> Bool {
-  any line in lines { is_in(place, line.area) }
+spec fn has_row(rows: [TotalsRow], place: Place) -> Bool {
+  any row in rows { is_in(place, row.area) }
 }
 
-// Whether each area that a ledger mentions has exactly one line, with the right figures.
-pub spec fn are_totals_of(lines: [Line], ledger: Ledger, level: Level, rules: Rules) -> Bool {
-  lines.all_distinct(line => line.area)
-    and (every line in lines {
-      is_at_level(line.area, level) and is_line_of(line, ledger, rules)
+// Whether each area that a ledger mentions has exactly one row, with the right figures.
+pub spec fn are_totals_of(rows: [TotalsRow], ledger: Ledger, level: Level, rules: Rules) -> Bool {
+  rows.all_distinct(row => row.area)
+    and (every row in rows {
+      is_at_level(row.area, level) and is_row_of(row, ledger, rules)
     })
-    and (every day in ledger.days { has_line(lines, day.morning) and has_line(lines, day.night) })
-    and (every share in ledger.shares { has_line(lines, share.place) })
-    and (every paid in ledger.allowances { has_line(lines, paid.place) })
+    and (every day in ledger.days { has_row(rows, day.morning) and has_row(rows, day.night) })
+    and (every share in ledger.shares { has_row(rows, share.place) })
+    and (every paid in ledger.allowances { has_row(rows, paid.place) })
 }
 
 pub fn Ledger.total(self) -> Figures {
@@ -104,19 +104,19 @@ pub fn Ledger.total(self) -> Figures {
   }
 }
 
-pub fn Ledger.lines(self, level: Level, rules: Rules) -> List<Line> {
+pub fn Ledger.rows(self, level: Level, rules: Rules) -> List<TotalsRow> {
   claim are_totals_of(result, self, level, rules)
 
-  // Each share and each allowance is counted in exactly one line.
-  claim result.sum(line => line.figures.salary.units + line.figures.fees.units)
+  // Each share and each allowance is counted in exactly one row.
+  claim result.sum(row => row.figures.salary.units + row.figures.fees.units)
     == @shares.sum(share => share.amount.units)
-  claim result.sum(line => line.figures.allowances.units)
+  claim result.sum(row => row.figures.allowances.units)
     == @allowances.sum(allowance => allowance.amount.units)
 
   areas = @areas(level)
-  lines = areas.map(area => @line(level, area, rules))
-  spec earned = lines.map(line => line.figures.salary.units + line.figures.fees.units)
-  spec allowed = lines.map(line => line.figures.allowances.units)
+  rows = areas.map(area => @row(level, area, rules))
+  spec earned = rows.map(row => row.figures.salary.units + row.figures.fees.units)
+  spec allowed = rows.map(row => row.figures.allowances.units)
   proof subtotals_add_up(
     earned,
     areas,
@@ -131,7 +131,7 @@ pub fn Ledger.lines(self, level: Level, rules: Rules) -> List<Line> {
     paid => level.area(paid.place),
     paid => paid.amount.units,
   )
-  lines
+  rows
 }
 
 // Lists each area that the ledger mentions, in alphabetical order.
@@ -161,9 +161,9 @@ fn distinct_areas(places: [Place], level: Level) -> List<Area> {
   areas.sorted_by(area => area.sort_key())
 }
 
-fn Ledger.line(self, level: Level, area: Area, rules: Rules) -> Line {
+fn Ledger.row(self, level: Level, area: Area, rules: Rules) -> TotalsRow {
   proved require is_at_level(area, level)
-  claim result.area == area and is_line_of(result, self, rules)
+  claim result.area == area and is_row_of(result, self, rules)
   claim result.figures.salary.units + result.figures.fees.units
     == @shares.filter(share => level.area(share.place) == area).sum(share => share.amount.units)
   claim result.figures.allowances.units
@@ -177,7 +177,7 @@ fn Ledger.line(self, level: Level, area: Area, rules: Rules) -> Line {
     shares: @shares.filter(share => level.area(share.place) == area),
   }
 
-  Line { area, days_present, figures: local.total() }
+  TotalsRow { area, days_present, figures: local.total() }
 }
 
 // If no area is listed twice, the areas' subtotals add up to the total of the items in them.

@@ -4,10 +4,10 @@ import ./main { printed, with_tour }
 import ./spans { calendar_year }
 import ./weeks { new_year_salary, new_year_week }
 
-fn summary(line: Line) -> Text {
-  Figures { duty_days, salary, fees, allowance_days, allowances } = line.figures
-  name = line.area.city else line.area.jurisdiction
-  "{name} {line.days_present} {duty_days} {salary} {fees} {allowance_days} {allowances}"
+fn summary(row: TotalsRow) -> Text {
+  Figures { duty_days, salary, fees, allowance_days, allowances } = row.figures
+  name = row.area.city else row.area.jurisdiction
+  "{name} {row.days_present} {duty_days} {salary} {fees} {allowance_days} {allowances}"
 }
 
 const payslips = """
@@ -20,7 +20,7 @@ test "each jurisdiction counts presence by its own rule" {
     == ["MA 4 2 400.00 90.00 3 190.00", "NY 4 2 200.00 0.00 0 0.00", "UK 5 5 400.00 0.00 6 550.00"]
 }
 
-test "a place has a line for this year's pay even if it was visited last year" {
+test "a place has a row for this year's pay even if it was visited last year" {
   expect summary(Files { payslips }.statement(calendar_year(2027)).cities[0])
     == "Boston 0 0 400.00 90.00 0 0.00"
 }
