@@ -90,8 +90,8 @@ fn notice_cells(notice: Notice) -> List<Text> {
 fn balance_cells(balance: Balance) -> List<Text> {
   Amounts { earnings, allowances_paid, covered, withheld } = balance.amounts
   excess = balance.amounts.excess()
-  area: List<Text> = [balance.area.city else "", balance.area.jurisdiction]
-  area + ["{earnings}", "{allowances_paid}", "{covered}", "{excess}", "{withheld}"]
+  place: List<Text> = [balance.location.city_or_blank(), balance.location.jurisdiction()]
+  place + ["{earnings}", "{allowances_paid}", "{covered}", "{excess}", "{withheld}"]
 }
 
 fn return_cells(filed: Return) -> List<Text> {

@@ -6,7 +6,7 @@ import ./days
 import ./itinerary { Itinerary }
 import ./money { Amount, Money }
 import ./names
-import ./places { Area, Place }
+import ./places { Location, Place }
 import ./rules { Rules }
 import ./sheets { Row, Source }
 import ./spans { Span }
@@ -16,9 +16,9 @@ pub type PayKind = salary | fee | allowance | tax
 // What a line is for.
 pub type Item =
   | salary(dates: Span)
-  | fee(date: Date, venue: Place)  // one extra performance
-  | allowance(dates: Span)         // paid by the company
-  | tax(dates: Span, area: Area)   // withheld by the company
+  | fee(date: Date, venue: Place)         // one extra performance
+  | allowance(dates: Span)                // paid by the company
+  | tax(dates: Span, location: Location)  // withheld by the company
 
 pub data SlipLine { source: Source, paid: Date, item: Item, amount: Amount }
 
@@ -119,7 +119,7 @@ fn read_item(
       check_apportioned("an allowance", row, edit rules)
       :allowance(span)
     }
-    :tax => :tax(span, taxed_area(row, edit rules))
+    :tax => :tax(span, taxed_location(row, edit rules))
   }
 }
 
@@ -136,13 +136,13 @@ fn check_apportioned(kind: Str, row: Row<PayRow>, edit rules: Rules) {
   }
 }
 
-fn taxed_area(row: Row<PayRow>, edit rules: Rules) -> Area {
+fn taxed_location(row: Row<PayRow>, edit rules: Rules) -> Location {
   Row { source, cells } = row
   if names.is_blank(cells.jurisdiction) { fail source.mistake("a tax needs a jurisdiction") }
   if names.is_blank(cells.city) {
-    Area { jurisdiction: rules.jurisdiction_name(cells.jurisdiction, source), city: none }
+    :no_city(rules.jurisdiction_name(cells.jurisdiction, source))
   } else {
-    rules.place(cells.city, cells.jurisdiction, source).area()
+    :city(rules.place(cells.city, cells.jurisdiction, source))
   }
 }
 

@@ -44,9 +44,13 @@ test "a fee is placed by its own performer's day, or else refused" (world: World
 }
 
 test "a tax's place is matched like any other, and its city is optional" {
-  (cells, city) = each((",ma", none), ("\u{200b},MA", none), ("BÓSTON,ma", some(boston.city)))
+  (cells, expected) = each(
+    (",ma", Location.no_city("MA")),
+    ("\u{200b},MA", Location.no_city("MA")),
+    ("BÓSTON,ma", Location.city(boston)),
+  )
   lines = Files { payslips: "Ann,2027-01-02,tax,2020-01-01,,-90,{cells}" }.tour().slip_lines[0]
-  expect lines[0].item is :tax(_, area) and area == Area { jurisdiction: "MA", city }
+  expect lines[0].item is :tax(_, location) and location == expected
 }
 
 test "a line that isn't clear is refused" {

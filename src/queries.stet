@@ -282,7 +282,7 @@ fn uncovered_days(earned: [Allowance], lines: [SlipLine]) -> List<Query> {
 fn taxes_without_earnings(settlement: Settlement, home: Place, tour: Tour) -> List<Query> {
   var queries = List<Query>()
   for region in settlement.jurisdictions {
-    (name, amounts) = (region.area.jurisdiction, region.amounts)
+    (name, amounts) = (region.jurisdiction, region.amounts)
     if amounts.withheld <= 0 or amounts.earnings != 0 or name == home.jurisdiction { continue }
     if tour.itinerary.jurisdictions().has(name) {
       queries.push(:tax_without_earnings(name, amounts.withheld))

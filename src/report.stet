@@ -104,10 +104,10 @@ fn settlement_table(settlement: Settlement) -> Text {
     ["Place", "Earnings", "Allow. paid", "Covered", "Excess", "Withheld"],
   ]
   for region in settlement.jurisdictions {
-    rows.push(settlement_row(region.area.jurisdiction, region.amounts))
-    for place in settlement.places {
-      if place.area.jurisdiction == region.area.jurisdiction and place.area.city is some(city) {
-        rows.push(settlement_row("  {city}", place.amounts))
+    rows.push(settlement_row(region.jurisdiction, region.amounts))
+    for balance in settlement.places {
+      if balance.location is :city(place) and place.jurisdiction == region.jurisdiction {
+        rows.push(settlement_row("  {place.city}", balance.amounts))
       }
     }
   }

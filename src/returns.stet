@@ -2,7 +2,7 @@
 import ./allowances { Allowance }
 import ./dollars
 import ./payslips { SlipLine }
-import ./settlements { Amounts, Balance, Settlement }
+import ./settlements { Amounts, Settlement, Subtotal }
 import ./spans { Span }
 
 pub data Return { jurisdiction: Text, earnings: Int, excess: Int, withheld: Int }
@@ -15,8 +15,8 @@ spec fn is_blank(amounts: Amounts) -> Bool {
   amounts.earnings.units == 0 and cents_over(amounts) == 0 and amounts.withheld.units == 0
 }
 
-spec fn is_return_for(filed: Return, region: Balance) -> Bool {
-  filed.jurisdiction == region.area.jurisdiction
+spec fn is_return_for(filed: Return, region: Subtotal) -> Bool {
+  filed.jurisdiction == region.jurisdiction
     and dollars.is_close(filed.earnings, region.amounts.earnings.units)
     and dollars.is_close(filed.excess, cents_over(region.amounts))
     and dollars.is_close(filed.withheld, region.amounts.withheld.units)
@@ -44,7 +44,7 @@ pub fn fill_in(settlement: Settlement) -> List<Return> {
   excess = dollars.round_together(exact.map(region => region.amounts.excess()))
   withheld = dollars.round_together(exact.map(region => region.amounts.withheld))
   all_filed = List.filled_by(exact.size, i => Return {
-    jurisdiction: exact[i].area.jurisdiction,
+    jurisdiction: exact[i].jurisdiction,
     earnings: earnings[i],
     excess: excess[i],
     withheld: withheld[i],
@@ -60,7 +60,7 @@ fn has_figures(amounts: Amounts) -> Bool {
   amounts.earnings != 0 or amounts.excess() != 0 or amounts.withheld != 0
 }
 
-proof fn blanks_add_nothing(regions: [Balance]) {
+proof fn blanks_add_nothing(regions: [Subtotal]) {
   spec listed = regions.filter(region => not is_blank(region.amounts))
   claim listed.sum(region => region.amounts.earnings.units)
     == regions.sum(region => region.amounts.earnings.units)
@@ -86,8 +86,9 @@ pub proof fn returns_add_up(
   claim all_filed.sum(filed => filed.withheld) == dollars.nearest(total.withheld.units)
 
   spec regions = settlement.jurisdictions
-  prove settlements.cents_of(regions, :earnings) == total.earnings.units
-  prove settlements.cents_of(regions, :withheld) == total.withheld.units
+  prove settlements.cents_of_subtotals(regions, :earnings) == total.earnings.units
+  prove settlements.cents_of_subtotals(regions, :withheld) == total.withheld.units
   prove regions.sum(region => cents_over(region.amounts))
-    == settlements.cents_of(regions, :allowances_paid) - settlements.cents_of(regions, :covered)
+    == settlements.cents_of_subtotals(regions, :allowances_paid)
+      - settlements.cents_of_subtotals(regions, :covered)
 }

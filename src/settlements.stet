@@ -1,11 +1,11 @@
 // Sets the allowances that were paid and the tax that was withheld beside earnings, by place.
 import ./allowances { Allowance }
 import ./coverage { Covered }
+import ./earnings { Share }
 import ./money { Money }
 import ./payslips { SlipLine }
-import ./places { Area, Place }
+import ./places { Location, Place }
 import ./spans { Span }
-import ./totals { TotalsRow }
 
 pub data Amounts {
   earnings: Money = 0,
@@ -16,13 +16,15 @@ pub data Amounts {
 
 pub fn Amounts.excess(self) -> Money { @allowances_paid - @covered }
 
-pub data Balance { area: Area, amounts: Amounts }
+pub data Balance { location: Location, amounts: Amounts }
 
-// Both lists are in alphabetical order.
+// The sum of a jurisdiction's balances.
+pub data Subtotal { jurisdiction: Text, amounts: Amounts }
+
+// Both lists are in the order of `names.sort_key`.
 pub data Settlement {
-  // Each city, and each jurisdiction's tax that names no city, unless all of its amounts are zero.
-  places: List<Balance>,
-  jurisdictions: List<Balance>,  // the subtotals of `places`
+  places: List<Balance>,  // each location, unless all of its amounts are zero
+  jurisdictions: List<Subtotal>,
   total: Amounts,
 }
 
@@ -41,8 +43,16 @@ pub spec fn cents_of(balances: [Balance], column: Column) -> Int {
   balances.sum(balance => cents(balance.amounts, column))
 }
 
-spec fn cents_in(area: Area, balances: [Balance], column: Column) -> Int {
-  balances.sum(balance => if balance.area == area { cents(balance.amounts, column) } else { 0 })
+pub spec fn cents_of_subtotals(subtotals: [Subtotal], column: Column) -> Int {
+  subtotals.sum(subtotal => cents(subtotal.amounts, column))
+}
+
+spec fn cents_in(location: Location, balances: [Balance], column: Column) -> Int {
+  balances.sum(balance => if balance.location == location {
+    cents(balance.amounts, column)
+  } else {
+    0
+  })
 }
 
 spec fn paid_in(period: Span, lines: [SlipLine]) -> [SlipLine] {
@@ -57,22 +67,18 @@ spec fn cents_on(line: SlipLine, column: Column) -> Int {
   }
 }
 
-spec fn cents_withheld(line: SlipLine, area: Area) -> Int {
-  if line.item is :tax(_, named) and named == area { line.amount.units } else { 0 }
+spec fn cents_withheld(line: SlipLine, location: Location) -> Int {
+  if line.item is :tax(_, named) and named == location { line.amount.units } else { 0 }
 }
 
-spec fn cents_covered(day: Allowance, area: Area, lines: [SlipLine], period: Span) -> Int {
-  if is_in(day.place, area) { coverage.cents_covered_in(period, day, lines) } else { 0 }
+spec fn cents_covered(day: Allowance, location: Location, lines: [SlipLine], period: Span) -> Int {
+  if location == :city(day.place) { coverage.cents_covered_in(period, day, lines) } else { 0 }
 }
 
-spec fn is_in(place: Place, area: Area) -> Bool {
-  place.jurisdiction == area.jurisdiction and place.city == area.city
-}
-
-spec fn cents_shared(line: SlipLine, area: Area, earned: [Allowance], home: Place) -> Int {
+spec fn cents_shared(line: SlipLine, location: Location, earned: [Allowance], home: Place) -> Int {
   :allowance(dates) = line.item else return 0
   coverage.share(line.amount, dates, earned, home)
-    .sum(portion => if portion.place.area() == area { portion.amount.units } else { 0 })
+    .sum(portion => if location == :city(portion.place) { portion.amount.units } else { 0 })
 }
 
 // Whether the total is that of the period's lines and covered days, and both lists add up to it.
@@ -89,7 +95,7 @@ pub spec fn adds_up(
     and total.covered.units == earned.sum(day => coverage.cents_covered_in(period, day, lines))
     and (every column: Column {
       cents_of(places, column) == cents(total, column)
-        and cents_of(jurisdictions, column) == cents(total, column)
+        and cents_of_subtotals(jurisdictions, column) == cents(total, column)
     })
 }
 
@@ -102,19 +108,19 @@ pub spec fn is_placed(
   home: Place,
   period: Span,
 ) -> Bool {
-  every area: Area {
-    cents_in(area, settlement.places, :allowances_paid)
-        == paid_in(period, lines).sum(line => cents_shared(line, area, earned, home))
-      and cents_in(area, settlement.places, :withheld)
-        == paid_in(period, lines).sum(line => cents_withheld(line, area))
-      and cents_in(area, settlement.places, :covered)
-        == earned.sum(day => cents_covered(day, area, lines, period))
+  every location: Location {
+    cents_in(location, settlement.places, :allowances_paid)
+        == paid_in(period, lines).sum(line => cents_shared(line, location, earned, home))
+      and cents_in(location, settlement.places, :withheld)
+        == paid_in(period, lines).sum(line => cents_withheld(line, location))
+      and cents_in(location, settlement.places, :covered)
+        == earned.sum(day => cents_covered(day, location, lines, period))
   }
 }
 
-// `cities` has the period's earnings. `lines` and `earned` are all that the performer has.
+// `shares` are the period's earnings. `lines` and `earned` are all that the performer has.
 pub fn settle(
-  cities: [TotalsRow],
+  shares: [Share],
   lines: [SlipLine],
   earned: [Allowance],
   home: Place,
@@ -122,50 +128,47 @@ pub fn settle(
 ) -> Settlement {
   claim adds_up(result, lines, earned, period)
   claim is_placed(result, lines, earned, home, period)
-  claim result.total.earnings.units
-    == cities.sum(row => row.figures.salary.units + row.figures.fees.units)
+  claim result.total.earnings.units == shares.sum(share => share.amount.units)
 
-  earnings = earnings_entries(cities)
+  pay = earnings_entries(shares)
   days = coverage.covered(earned, lines, period)
   covered = covered_entries(days)
   paid = paid_entries(lines.filter(line => period.has(line.paid)), earned, home)
-  spec entries = earnings + covered + paid
+  spec entries = pay + covered + paid
   prove every column: Column {
     cents_of(entries, column)
-      == cents_of(earnings, column) + cents_of(covered, column) + cents_of(paid, column)
+      == cents_of(pay, column) + cents_of(covered, column) + cents_of(paid, column)
   }
 
-  prove every area: Area {
+  prove every location: Location {
     every column: Column {
-      cents_in(area, entries, column)
-        == cents_in(area, earnings, column)
-          + cents_in(area, covered, column)
-          + cents_in(area, paid, column)
+      cents_in(location, entries, column)
+        == cents_in(location, pay, column)
+          + cents_in(location, covered, column)
+          + cents_in(location, paid, column)
     }
   }
 
   prove cents_of(paid, :covered) == 0 and cents_of(paid, :earnings) == 0
   prove cents_of(entries, :covered) == days.sum(day => day.amount.units)
-  summarize(earnings + covered + paid)
+  summarize(pay + covered + paid)
 }
 
-fn earnings_entries(cities: [TotalsRow]) -> List<Balance> {
+fn earnings_entries(shares: [Share]) -> List<Balance> {
   claim every column: Column {
     cents_of(result, column)
-      == if column == :earnings {
-        cities.sum(row => row.figures.salary.units + row.figures.fees.units)
-      } else {
-        0
-      }
+      == if column == :earnings { shares.sum(share => share.amount.units) } else { 0 }
   }
 
-  claim every area: Area {
-    every column: Column { column == :earnings or cents_in(area, result, column) == 0 }
+  claim every location: Location {
+    every column: Column {
+      column == :earnings or cents_in(location, result, column) == 0
+    }
   }
 
-  cities.map(city => Balance {
-    area: city.area,
-    amounts: Amounts { earnings: city.figures.earnings() },
+  shares.map(share => Balance {
+    location: :city(share.place),
+    amounts: Amounts { earnings: share.amount },
   })
 }
 
@@ -175,11 +178,11 @@ fn covered_entries(days: [Covered]) -> List<Balance> {
       == if column == :covered { days.sum(day => day.amount.units) } else { 0 }
   }
 
-  claim every area: Area {
+  claim every location: Location {
     every column: Column {
-      cents_in(area, result, column)
+      cents_in(location, result, column)
         == if column == :covered {
-          days.sum(day => if is_in(day.place, area) { day.amount.units } else { 0 })
+          days.sum(day => if location == :city(day.place) { day.amount.units } else { 0 })
         } else {
           0
         }
@@ -188,7 +191,7 @@ fn covered_entries(days: [Covered]) -> List<Balance> {
 
   days
     .filter(day => day.amount != 0)
-    .map(day => Balance { area: day.place.area(), amounts: Amounts { covered: day.amount } })
+    .map(day => Balance { location: :city(day.place), amounts: Amounts { covered: day.amount } })
 }
 
 fn paid_entries(lines: [SlipLine], earned: [Allowance], home: Place) -> List<Balance> {
@@ -196,38 +199,38 @@ fn paid_entries(lines: [SlipLine], earned: [Allowance], home: Place) -> List<Bal
     cents_of(result, column) == lines.sum(line => cents_on(line, column))
   }
 
-  claim every area: Area {
-    cents_in(area, result, :withheld) == lines.sum(line => cents_withheld(line, area))
-      and cents_in(area, result, :covered) == 0
+  claim every location: Location {
+    cents_in(location, result, :withheld) == lines.sum(line => cents_withheld(line, location))
+      and cents_in(location, result, :covered) == 0
   }
 
-  claim every area: Area {
-    cents_in(area, result, :allowances_paid)
-      == lines.sum(line => cents_shared(line, area, earned, home))
+  claim every location: Location {
+    cents_in(location, result, :allowances_paid)
+      == lines.sum(line => cents_shared(line, location, earned, home))
   }
 
   lines.flat_map(line => place_line(line, earned, home))
 }
 
-// A salary or a fee has no entries, as it's already in the cities' earnings.
+// A salary or a fee has no entries, as it's already among the shares.
 fn place_line(line: SlipLine, earned: [Allowance], home: Place) -> List<Balance> {
   claim every column: Column { cents_of(result, column) == cents_on(line, column) }
-  claim every area: Area {
-    cents_in(area, result, :withheld) == cents_withheld(line, area)
-      and cents_in(area, result, :covered) == 0
+  claim every location: Location {
+    cents_in(location, result, :withheld) == cents_withheld(line, location)
+      and cents_in(location, result, :covered) == 0
   }
 
-  claim every area: Area {
-    cents_in(area, result, :allowances_paid) == cents_shared(line, area, earned, home)
+  claim every location: Location {
+    cents_in(location, result, :allowances_paid) == cents_shared(line, location, earned, home)
   }
 
   match line.item {
     :salary(_) | :fee(_, _) => []
     :allowance(dates) => coverage.share(line.amount, dates, earned, home).map(portion => Balance {
-      area: portion.place.area(),
+      location: :city(portion.place),
       amounts: Amounts { allowances_paid: portion.amount },
     })
-    :tax(_, area) => [Balance { area, amounts: Amounts { withheld: line.amount } }]
+    :tax(_, location) => [Balance { location, amounts: Amounts { withheld: line.amount } }]
   }
 }
 
@@ -235,59 +238,90 @@ fn summarize(entries: [Balance]) -> Settlement {
   claim every column: Column {
     cents(result.total, column) == cents_of(entries, column)
       and cents_of(result.places, column) == cents_of(entries, column)
-      and cents_of(result.jurisdictions, column) == cents_of(entries, column)
+      and cents_of_subtotals(result.jurisdictions, column) == cents_of(entries, column)
   }
 
-  claim every area: Area {
+  claim every location: Location {
     every column: Column {
-      cents_in(area, result.places, column) == cents_in(area, entries, column)
+      cents_in(location, result.places, column) == cents_in(location, entries, column)
     }
   }
 
   places = merge(entries).filter(place => place.amounts != Amounts {})
-  jurisdictions =
-    merge(places.map(place => Balance { ..place, area: Area { ..place.area, city: none } }))
-  Settlement { places, jurisdictions, total: total(places) }
+  Settlement { places, jurisdictions: by_jurisdiction(places), total: total(places) }
 }
 
-// Adds up the entries that have the same area.
+// The jurisdictions keep the order that they have in `places`.
+fn by_jurisdiction(places: [Balance]) -> List<Subtotal> {
+  claim every column: Column {
+    cents_of_subtotals(result, column) == cents_of(places, column)
+  }
+
+  groups = places.group_by(place => place.location.jurisdiction())
+  subtotals = groups.entry_list()
+    .map(group => Subtotal { jurisdiction: group.key, amounts: total(group.value) })
+  prove every column: Column {
+    cents_of_subtotals(subtotals, column) == cents_of(places, column)
+  } by {
+    sum_by_groups(
+      places,
+      place => place.location.jurisdiction(),
+      groups,
+      place => cents(place.amounts, column),
+    )
+  }
+
+  subtotals
+}
+
+// Adds up the entries that have the same location.
 fn merge(entries: [Balance]) -> List<Balance> {
   claim every column: Column { cents_of(result, column) == cents_of(entries, column) }
-  claim every area: Area {
+  claim every location: Location {
     every column: Column {
-      cents_in(area, result, column) == cents_in(area, entries, column)
+      cents_in(location, result, column) == cents_in(location, entries, column)
     }
   }
 
-  by_area = entries.group_by(entry => entry.area)
-  merged =
-    by_area.entry_list().map(group => Balance { area: group.key, amounts: total(group.value) })
+  by_location = entries.group_by(entry => entry.location)
+  merged = by_location.entry_list()
+    .map(group => Balance { location: group.key, amounts: total(group.value) })
   prove every column: Column { cents_of(merged, column) == cents_of(entries, column) } by {
-    sum_by_groups(entries, entry => entry.area, by_area, entry => cents(entry.amounts, column))
+    sum_by_groups(
+      entries,
+      entry => entry.location,
+      by_location,
+      entry => cents(entry.amounts, column),
+    )
   }
 
-  prove every area: Area {
+  prove every location: Location {
     every column: Column {
-      cents_in(area, merged, column) == cents_in(area, entries, column)
+      cents_in(location, merged, column) == cents_in(location, entries, column)
     }
   } by {
-    merging_keeps_area(entries, merged, area, column)
+    merging_keeps_location(entries, merged, location, column)
   }
 
-  merged.sorted_by(balance => balance.area.sort_key())
+  merged.sorted_by(balance => balance.location.sort_key())
 }
 
-proof fn merging_keeps_area(entries: [Balance], merged: [Balance], area: Area, column: Column) {
-  require merged.all_distinct(balance => balance.area)
+proof fn merging_keeps_location(
+  entries: [Balance],
+  merged: [Balance],
+  location: Location,
+  column: Column,
+) {
+  require merged.all_distinct(balance => balance.location)
   require every balance in merged {
-    cents(balance.amounts, column) == cents_in(balance.area, entries, column)
+    cents(balance.amounts, column) == cents_in(balance.location, entries, column)
   }
 
   require every entry in entries {
-    any balance in merged { balance.area == entry.area }
+    any balance in merged { balance.location == entry.location }
   }
 
-  claim cents_in(area, merged, column) == cents_in(area, entries, column)
+  claim cents_in(location, merged, column) == cents_in(location, entries, column)
 }
 
 fn total(entries: [Balance]) -> Amounts {
@@ -312,7 +346,7 @@ pub proof fn periods_add_up(
   lines: [SlipLine],
   earned: [Allowance],
   home: Place,
-  area: Area,
+  location: Location,
 ) {
   require later.first.day_number() == earlier.last.day_number() + 1
 
@@ -324,8 +358,8 @@ pub proof fn periods_add_up(
 
   claim every column: Column {
     column == :earnings
-      or cents_in(area, first.places, column) + cents_in(area, second.places, column)
-        == cents_in(area, whole.places, column)
+      or cents_in(location, first.places, column) + cents_in(location, second.places, column)
+        == cents_in(location, whole.places, column)
   }
 
   prove every day in earned {
@@ -335,11 +369,11 @@ pub proof fn periods_add_up(
     coverage.covering_adds_up(day, lines, earlier, later)
   }
 
-  prove cents_in(area, first.places, :allowances_paid)
-      + cents_in(area, second.places, :allowances_paid)
-    == cents_in(area, whole.places, :allowances_paid)
-  prove cents_in(area, first.places, :covered) + cents_in(area, second.places, :covered)
-    == cents_in(area, whole.places, :covered)
-  prove cents_in(area, first.places, :withheld) + cents_in(area, second.places, :withheld)
-    == cents_in(area, whole.places, :withheld)
+  prove cents_in(location, first.places, :allowances_paid)
+      + cents_in(location, second.places, :allowances_paid)
+    == cents_in(location, whole.places, :allowances_paid)
+  prove cents_in(location, first.places, :covered) + cents_in(location, second.places, :covered)
+    == cents_in(location, whole.places, :covered)
+  prove cents_in(location, first.places, :withheld) + cents_in(location, second.places, :withheld)
+    == cents_in(location, whole.places, :withheld)
 }

@@ -13,9 +13,11 @@ test "allowances paid and tax withheld add up to my slips" (world: World, period
     paid = member.allowances.filter(slip => span.has(on(slip.paid))).sum(slip => Int(slip.cents))
     withheld = member.taxes.filter(tax => span.has(on(tax.paid))).sum(tax => Int(tax.cents))
     settlement = world.files().statement(span, position).settlement
-    for balances in [settlement.places, settlement.jurisdictions] {
-      expect balances.sum(balance => balance.amounts.allowances_paid.units) == paid
-      expect balances.sum(balance => balance.amounts.withheld.units) == withheld
+    places = settlement.places.map(place => place.amounts)
+    regions = settlement.jurisdictions.map(region => region.amounts)
+    for rows in [places, regions] {
+      expect rows.sum(amounts => amounts.allowances_paid.units) == paid
+      expect rows.sum(amounts => amounts.withheld.units) == withheld
     }
   }
 }
@@ -110,9 +112,8 @@ test "a jurisdiction whose cities cancel out is listed, but a place that comes t
     Ann,2027-01-07,tax,2026-12-26,,0,,NY
     """
   settlement = Files { payslips }.statement().settlement
-  expect settlement.places.map(place => place.area.city else "") == ["", "Boston"]
-  expect settlement.jurisdictions
-    == [Balance { area: Area { jurisdiction: "MA", city: none }, amounts: Amounts {} }]
+  expect settlement.places.map(place => place.location.city_or_blank()) == ["", "Boston"]
+  expect settlement.jurisdictions == [Subtotal { jurisdiction: "MA", amounts: Amounts {} }]
 }
 
 test "a statement sets allowances paid and tax withheld beside earnings" with scenarios {

@@ -139,8 +139,7 @@ pub fn prepare(tour: Tour, position: Size, period: Span) -> Statement {
     shares: earnings.apportion_all(payments, record, performer.home),
   }
 
-  cities = ledger.rows(:city, tour.rules)
-  settlement = settlements.settle(cities, lines, earned, performer.home, period)
+  settlement = settlements.settle(ledger.shares, lines, earned, performer.home, period)
   whole = Facts { lines, days: record, allowances: earned }
   reported = Facts { lines: paid_lines, days: ledger.days, allowances: ledger.allowances }
   found = queries.find(tour, position, whole, reported, settlement, period)
@@ -149,7 +148,7 @@ pub fn prepare(tour: Tour, position: Size, period: Span) -> Statement {
     period,
     payments,
     ledger,
-    cities,
+    cities: ledger.rows(:city, tour.rules),
     jurisdictions: ledger.rows(:jurisdiction, tour.rules),
     settlement,
     has_allowance_or_tax: paid_lines.any(line => not line.is_pay()),
