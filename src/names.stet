@@ -8,7 +8,7 @@ const dot_above = '\u{307}'
 // their words, or by invisible characters. I, i, İ and ı are one letter, since Turkish pairs them
 // differently from other languages.
 pub fn key(name: Str) -> Text {
-  lower = sort_key(name)
+  lower = visible_lower(name)
   if lower.is_ascii() { return lower }
 
   // An İ is now an i and a dot, which may follow its other accents.
@@ -21,8 +21,15 @@ pub fn key(name: Str) -> Text {
   unicode.nfc(merged)
 }
 
-// Like `key`, but İ and ı keep their own places in the order of names.
-pub fn sort_key(name: Str) -> Text {
+// Orders names by the code points of their lower case, so Étobicoke comes after Windsor.
+//
+// This has to stay apart from `key`, because the order of places decides which return gets a tied
+// dollar. Sorting by `key` would put Kırşehir before Konya and move that dollar, and so could any
+// later change to which names match.
+pub fn sort_key(name: Str) -> Text { visible_lower(name) }
+
+// A name in lower case, with nothing invisible, and one space between its words.
+fn visible_lower(name: Str) -> Text {
   var visible = ""
   for character in name.chars {
     if not unicode.is_default_ignorable(character) { visible.push_char(character) }

@@ -98,7 +98,7 @@ test "a city's accents change no figure, in whichever files they're typed" (
     (rows, peaks) = outcome(input, position)
     (plain_rows, plain_peaks) = outcome(world.files().tour(), position)
 
-    // An accent may move a city in the alphabet.
+    // An accent may move a city in the order of places.
     expect rows.map(row => "{row}").sorted() == plain_rows.map(row => "{row}").sorted()
     expect peaks == plain_peaks
   }

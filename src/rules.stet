@@ -25,7 +25,7 @@ pub type Rules {
   // These two give the first spelling of each name, by its `names.key`.
   jurisdiction_names: Map<Text, Text> = Map(),
   city_names: Map<Text, Text> = Map(),
-  places: Map<PlaceKey, Place> = Map(),
+  places: Map<PlaceKey, Place> = Map(),  // the one Place that stands for each city
   rated_cities: Map<PlaceKey, RatedCity> = Map(),
 }
 
@@ -107,6 +107,11 @@ pub fn Rules.jurisdiction_name(self, typed: Str, source: Source) -> Text {
 }
 
 // Every Place in the program comes from here, so its jurisdiction is always in the table.
+//
+// A city has two first spellings, because case and accents reach differently. `city_names` ignores
+// case across the whole tour, so PORTLAND in Maine is shown like an earlier Portland in Oregon.
+// `places` ignores accents too, but only within a jurisdiction, so Montreal and Montréal become
+// equal Places, while Leon in Iowa doesn't take the accent of León in Spain.
 pub fn Rules.place(edit self, city: Str, jurisdiction: Str, source: Source) -> Place {
   if names.is_blank(city) or names.is_blank(jurisdiction) {
     fail source.mistake("a place needs both a city and a jurisdiction")

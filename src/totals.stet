@@ -134,7 +134,7 @@ pub fn Ledger.rows(self, level: Level, rules: Rules) -> List<TotalsRow> {
   rows
 }
 
-// Lists each area that the ledger mentions, in alphabetical order.
+// Lists each area that the ledger mentions, in the order of `names.sort_key`.
 fn Ledger.areas(self, level: Level) -> List<Area> {
   claim result.all_distinct(area => area)
   claim every area in result { is_at_level(area, level) }

@@ -11,7 +11,8 @@ import ./spans { Span, all_time }
 
 pub type Region = east | north | south
 
-// These are in alphabetical order. Two share a name, as Portland does with Portland.
+// These are in the order that a statement lists them. Two share a name, as Portland does with
+// Portland.
 pub table Town | region: Region | city: Str {
   east_bay     | :east          | "Bay"
   east_port    | :east          | "Port"
