@@ -115,21 +115,27 @@ pub fn find(
   line_by_line = salaries_without_duty(reported.lines, whole.days)
     + fees_elsewhere(whole.lines, whole.days, tour.limits, performer.home, period)
     + repeated_lines(reported.lines)
-  in_file_order(line_by_line)
-    + unpaid_duty(reported.days, whole.lines)
-    + undercounted_limits(tour.limits, performer, whole.days[0].date)
-    + idle_limits(tour, performer.home)
-    + early_joining(performer, tour.itinerary.span)
-    + salaries_with_unlisted_days(reported.lines, whole.days, performer, tour.itinerary.span)
-    + unused_rates(reported.allowances, tour)
-    + unearned_allowance_lines(reported.lines, whole.allowances)
-    + uncovered_days(reported.allowances, whole.lines)
-    + taxes_without_earnings(settlement, performer.home, tour)
-    + misdated_lines(whole.lines)
+  prove tell_of_uncounted_fees(line_by_line, whole.lines, whole.days, tour.limits, home)
+  var found = in_file_order(line_by_line)
+  prove tell_of_uncounted_fees(found, whole.lines, whole.days, tour.limits, home)
+  found += unpaid_duty(reported.days, whole.lines)
+  found += undercounted_limits(tour.limits, performer, whole.days[0].date)
+  found += idle_limits(tour, performer.home)
+  found += early_joining(performer, tour.itinerary.span)
+  found += salaries_with_unlisted_days(reported.lines, whole.days, performer, tour.itinerary.span)
+  found += unused_rates(reported.allowances, tour)
+  found += unearned_allowance_lines(reported.lines, whole.allowances)
+  found += uncovered_days(reported.allowances, whole.lines)
+  found += taxes_without_earnings(settlement, performer.home, tour)
+  found += misdated_lines(whole.lines)
+  prove every query in line_by_line { found.has(query) }
+  found
 }
 
 // The sort is stable, so one line's queries keep their order.
 fn in_file_order(queries: [Query]) -> List<Query> {
+  claim every query in queries { result.has(query) }
+
   queries.sorted_by(query => match query {
     :no_duty_days(source) | :fee_elsewhere(source, _) | :repeated(source, _) => source.line
     else => panic("only these three kinds are sorted together")

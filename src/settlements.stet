@@ -369,6 +369,8 @@ pub proof fn periods_add_up(
     coverage.covering_adds_up(day, lines, earlier, later)
   }
 
+  // Each line that's paid in the whole is paid in just one of its parts.
+  prove every line in lines { (line.paid <= earlier.last) == (line.paid < later.first) }
   prove cents_in(location, first.places, :allowances_paid)
       + cents_in(location, second.places, :allowances_paid)
     == cents_in(location, whole.places, :allowances_paid)

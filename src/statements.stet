@@ -27,9 +27,9 @@ pub data Statement {
 }
 
 spec fn received(lines: [SlipLine], period: Span) -> [SlipLine] {
-  lines.filter(
-    line => line.item is :salary(_) | :fee(_, _) and period.first <= line.paid <= period.last
-  )
+  lines
+    .filter(line => period.first <= line.paid <= period.last)
+    .filter(line => line.item is :salary(_) | :fee(_, _))
 }
 
 spec fn cents_received(lines: [SlipLine], period: Span) -> Int {
