@@ -12,6 +12,11 @@ pub Place is Shown {
 // What a row of totals adds up: one city, or with no city, the whole jurisdiction.
 pub data Area { jurisdiction: Text, city: Text? }
 
+pub fn Area.has(self, place: Place) -> Bool {
+  if place.jurisdiction != @jurisdiction { return false }
+  if @city is some(city) { place.city == city } else { true }
+}
+
 // Where an amount is settled: in one city, or in none, for a tax that names just a jurisdiction.
 // Unlike areas, locations never overlap.
 pub type Location = city(Place) | no_city(jurisdiction: Text)

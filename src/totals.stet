@@ -170,11 +170,11 @@ fn Ledger.row(self, level: Level, area: Area, rules: Rules) -> TotalsRow {
     == @allowances.filter(paid => level.area(paid.place) == area).sum(paid => paid.amount.units)
 
   counting = rules.counting(area.jurisdiction)
-  days_present = @days.count(day => day.is_present(counting, place => level.area(place) == area))
+  days_present = @days.count(day => day.is_present(counting, place => area.has(place)))
   local = Ledger {
-    days: @days.filter(day => level.area(day.night) == area),
-    allowances: @allowances.filter(allowance => level.area(allowance.place) == area),
-    shares: @shares.filter(share => level.area(share.place) == area),
+    days: @days.filter(day => area.has(day.night)),
+    allowances: @allowances.filter(allowance => area.has(allowance.place)),
+    shares: @shares.filter(share => area.has(share.place)),
   }
 
   TotalsRow { area, days_present, figures: local.total() }
