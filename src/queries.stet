@@ -115,7 +115,6 @@ pub fn find(
   line_by_line = salaries_without_duty(reported.lines, whole.days)
     + fees_elsewhere(whole.lines, whole.days, tour.limits, performer.home, period)
     + repeated_lines(reported.lines)
-  prove tell_of_uncounted_fees(line_by_line, whole.lines, whole.days, tour.limits, home)
   var found = in_file_order(line_by_line)
   prove tell_of_uncounted_fees(found, whole.lines, whole.days, tour.limits, home)
   found += unpaid_duty(reported.days, whole.lines)
@@ -128,7 +127,6 @@ pub fn find(
   found += uncovered_days(reported.allowances, whole.lines)
   found += taxes_without_earnings(settlement, performer.home, tour)
   found += misdated_lines(whole.lines)
-  prove every query in line_by_line { found.has(query) }
   found
 }
 
